@@ -1,0 +1,20 @@
+# Notes
+
+## Open questions about the spec
+- **Which way does a tilt lean?** An error in a slope changes sign when you turn round. Here every
+  road has an arrow, east or south, and a scenery adds its tilt to each of its roads along the arrow.
+- **Is a level road deceptive if it looks sloped, or a sloped one if it looks level?** Here, no. A
+  road is deceptive only if a ball on it seems to roll uphill.
+- **How can directions settle exact heights?** Heights and tilts are whole metres, and the player is
+  told that each tilt is from -4 to +4.
+- **What does "the available ball rolls" mean?** Here it's a few balls, for roads that the player
+  picks. "Enough" is read strictly: there's a way to pick that works whatever the balls then show.
+
+## Rules that must always hold
+1. Any round trip ends at the height where it began.
+2. Roads in the same scenery are all wrong by the same amount.
+3. Posted heights and rolled balls never lie.
+4. I never have to guess: the balls that I'm given and the posted heights settle every junction.
+5. A hint is true, uses only what I can see, and following the hints always finishes the case.
+6. My answer is accepted exactly when every height is right and I've named just the deceptive roads.
+7. A mistyped line costs me nothing.
