@@ -109,3 +109,9 @@ pub fn RoadMap.posted_height(self, junction: Size) -> Int? {
 
   @posts.first_where(post => post.junction == junction)?.height
 }
+
+pub fn RoadMap.neighbors(self, junction: Size) -> List<Size> {
+  @roads.filter_map(road => {
+    if road.from == junction { road.to } else if road.to == junction { road.from } else { none }
+  })
+}

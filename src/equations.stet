@@ -1,0 +1,51 @@
+// Linear equations about the tilts.
+
+// Says that the sum of each scenery's tilt times its weight is `total`.
+pub data Equation { weights: List<Int>, total: Int }
+
+pub spec fn Equation.holds(self, tilts: [Int]) -> Bool {
+  @weights.size == tilts.size and weighted_sum(@weights, tilts, tilts.size) == @total
+}
+
+// The sum of the first `count` tilts, each times its weight.
+pub spec fn weighted_sum(weights: [Int], tilts: [Int], count: Int) -> Int {
+  if count <= 0 or count > weights.size or count > tilts.size { return 0 }
+  weighted_sum(weights, tilts, count - 1) + weights[count - 1] * tilts[count - 1]
+}
+
+// How far the tilts are from satisfying the equation.
+pub spec fn Equation.excess(self, tilts: [Int]) -> Int {
+  weighted_sum(@weights, tilts, @weights.size) - @total
+}
+
+// The equation 0 = 0.
+pub fn Equation.empty(scenery_count: Size) -> Equation {
+  claim result.weights.size == scenery_count
+  claim every tilts: List<Int> { result.excess(tilts) == 0 }
+
+  Equation { weights: List.filled(scenery_count, 0), total: 0 }
+}
+
+// Adds `weight` times a scenery's tilt to the left side, and `amount` to the right.
+pub fn Equation.add(edit self, scenery: Size, weight: Int, amount: Int) {
+  claim @weights.size == (old @weights).size
+  claim every tilts: List<Int> {
+    if tilts.size == @weights.size {
+      @excess(tilts) == (old self).excess(tilts) + weight * tilts[scenery] - amount
+    }
+  } by {
+    one_weight_changes(old @weights, @weights, tilts, scenery, tilts.size)
+  }
+
+  @weights[scenery] += weight
+  @total += amount
+}
+
+proof fn one_weight_changes(before: [Int], after: [Int], tilts: [Int], at: Int, count: Int) {
+  require before.size == tilts.size, after.size == tilts.size
+  require 0 <= at < tilts.size, count <= tilts.size
+  require every i in 0..tilts.size { i == at or before[i] == after[i] }
+  claim weighted_sum(after, tilts, count)
+    == weighted_sum(before, tilts, count)
+      + if at < count { (after[at] - before[at]) * tilts[at] } else { 0 }
+}
