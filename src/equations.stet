@@ -49,3 +49,51 @@ proof fn one_weight_changes(before: [Int], after: [Int], tilts: [Int], at: Int, 
     == weighted_sum(before, tilts, count)
       + if at < count { (after[at] - before[at]) * tilts[at] } else { 0 }
 }
+
+// A fact about the tilts that's simple enough to write down and use.
+pub type Finding =
+  | between(scenery: Size, low: Int, high: Int)
+  | apart(upper: Size, lower: Size, gap: Int)  // The first tilt is the second plus the gap.
+
+pub spec fn Finding.holds(self, tilts: [Int]) -> Bool {
+  match self {
+    :between(scenery, low, high) => scenery < tilts.size and low <= tilts[scenery] <= high
+    :apart(upper, lower, gap) =>
+      upper < tilts.size and lower < tilts.size and tilts[upper] == tilts[lower] + gap
+  }
+}
+
+// Solves an equation that's about one tilt, or about the gap between two.
+pub fn Equation.solved(self) -> Finding? {
+  claim if result is some(finding) {
+    every tilts: List<Int> {
+      if @holds(tilts) { finding.holds(tilts) }
+    }
+  }
+
+  first = try @weights.find_where(weight => weight != 0)
+  last = try @weights.find_last_where(weight => weight != 0)
+  if first < last and @weights[first + 1..last].any(weight => weight != 0) { return none }
+  prove every tilts: List<Int> {
+    if @holds(tilts) {
+      @total
+        == @weights[first] * tilts[first]
+          + if first < last { @weights[last] * tilts[last] } else { 0 }
+    }
+  } by {
+    only_two_weights(@weights, tilts, first, last, tilts.size)
+  }
+
+  // This division is exact if any tilts at all satisfy the equation.
+  share = @total / @weights[first]
+  if first == last { return :between(first, share, share) }
+  if @weights[last] == -@weights[first] { :apart(first, last, share) } else { none }
+}
+
+proof fn only_two_weights(weights: [Int], tilts: [Int], first: Int, last: Int, count: Int) {
+  require weights.size == tilts.size, 0 <= first <= last < tilts.size, count <= tilts.size
+  require every i, weight in weights { i == first or i == last or weight == 0 }
+  claim weighted_sum(weights, tilts, count)
+    == (if first < count { weights[first] * tilts[first] } else { 0 })
+      + if first < last < count { weights[last] * tilts[last] } else { 0 }
+}

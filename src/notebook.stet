@@ -1,0 +1,147 @@
+// What has been deduced about the tilts, in the form that a person would keep it: a range for each
+// scenery, and which sceneries are a known distance apart.
+import ./equations { Equation, Finding, weighted_sum }
+import ./land { Land, RoadMap, Roll, max_tilt }
+
+// Sceneries with the same `group` are tied: each is equally far above its `low`.
+pub data Range { low: Int, high: Int, group: Size }
+
+pub data Notebook { ranges: List<Range> }
+
+pub spec fn Notebook.allows(self, tilts: [Int]) -> Bool {
+  tilts.size == @ranges.size
+    and every s, range in @ranges { range.low <= tilts[s] <= range.high }
+    and every s, a in @ranges {
+      every t, b in @ranges {
+        if a.group == b.group {
+          tilts[s] - a.low == tilts[t] - b.low and a.high - a.low == b.high - b.low
+        }
+      }
+    }
+}
+
+pub fn Notebook.blank(map: RoadMap) -> Notebook {
+  claim every land: Land {
+    if land.fits(map) { result.allows(land.tilts) }
+  }
+
+  Notebook {
+    ranges: List.filled_by(map.scenery_count, group => Range {
+      low: -max_tilt,
+      high: max_tilt,
+      group,
+    }),
+  }
+}
+
+pub fn Range.is_settled(self) -> Bool { @low == @high }
+
+pub fn Notebook.is_settled(self) -> Bool { @ranges.all(range => range.is_settled()) }
+
+// This only happens to a notebook that supposes a roll which can't happen.
+pub fn Notebook.is_impossible(self) -> Bool { @ranges.any(range => range.low > range.high) }
+
+pub fn Notebook.with_finding(self, finding: Finding) -> Notebook {
+  // A true finding never rules out the truth.
+  claim every tilts: List<Int> {
+    if @allows(tilts) and finding.holds(tilts) { result.allows(tilts) }
+  }
+
+  match finding {
+    :between(scenery, low, high) => @narrowed(scenery, low, high)
+    :apart(upper, lower, gap) => @tied(upper, lower, gap)
+  }
+}
+
+// Narrows a scenery's range, and moves the ends of those that are tied to it by as much.
+fn Notebook.narrowed(self, scenery: Size, low: Int, high: Int) -> Notebook {
+  known = @ranges[scenery]
+  (raise, lower) = (max(low - known.low, 0), max(known.high - high, 0))
+  Notebook {
+    ranges: @ranges.map(range => if range.group != known.group {
+      range
+    } else {
+      Range { ..range, low: range.low + raise, high: range.high - lower }
+    }),
+  }
+}
+
+fn Notebook.tied(self, upper: Size, lower: Size, gap: Int) -> Notebook {
+  claim every tilts: List<Int> {
+    if @allows(tilts) and tilts[upper] == tilts[lower] + gap { result.allows(tilts) }
+  }
+
+  (above, below) = (@ranges[upper], @ranges[lower])
+  if above.group == below.group { return self }
+
+  (low, high) = (max(above.low, below.low + gap), min(above.high, below.high + gap))
+  aligned = @narrowed(upper, low, high).narrowed(lower, low - gap, high - gap)
+  Notebook {
+    ranges: aligned.ranges.map(range => {
+      if range.group == below.group { Range { ..range, group: above.group } } else { range }
+    }),
+  }
+}
+
+// What a ball says about its road's scenery. If the road falls, the tilt is more than it looks.
+pub fn read_roll(roll: Roll) -> Finding {
+  claim every land: Land {
+    if land.shows(roll) and every tilt in land.tilts { -max_tilt <= tilt <= max_tilt } {
+      result.holds(land.tilts)
+    }
+  }
+
+  road = roll.road
+  match roll.slope {
+    :falls => :between(road.scenery, road.looks + 1, max_tilt)
+    :level => :between(road.scenery, road.looks, road.looks)
+    :climbs => :between(road.scenery, -max_tilt, road.looks - 1)
+  }
+}
+
+// Returns what's new in an equation, if with the help of this notebook it comes down to one tilt,
+// or to the gap between two.
+pub fn Notebook.read_equation(self, equation: Equation) -> Finding? {
+  claim if result is some(finding) {
+    every tilts: List<Int> {
+      if @allows(tilts) and equation.holds(tilts) { finding.holds(tilts) }
+    }
+  }
+
+  @substituted(equation).solved()
+}
+
+// Puts in the settled tilts, and writes each of the others in terms of the first in its group.
+pub fn Notebook.substituted(self, equation: Equation) -> Equation {
+  claim every tilts: List<Int> {
+    if @allows(tilts) and equation.holds(tilts) { result.holds(tilts) }
+  }
+
+  var simpler = Equation.empty(@ranges.size)
+  simpler.total += equation.total
+  for scenery, weight in equation.weights {
+    invariant simpler.weights.size == @ranges.size
+    invariant every tilts: List<Int> {
+      if @allows(tilts) and equation.holds(tilts) {
+        simpler.excess(tilts) == weighted_sum(equation.weights, tilts, scenery) - equation.total
+      }
+    }
+
+    range = @ranges[scenery]
+    if range.is_settled() {
+      simpler.total -= weight * range.low
+    } else {
+      first = @first_tied_to(scenery)
+      simpler.add(first, weight, weight * (@ranges[first].low - range.low))
+    }
+  }
+
+  simpler
+}
+
+pub fn Notebook.first_tied_to(self, scenery: Size) -> Size {
+  claim result < @ranges.size and @ranges[result].group == @ranges[scenery].group
+
+  group = @ranges[scenery].group
+  @ranges.find_where(range => range.group == group) else panic("a scenery is in its own group")
+}

@@ -1,0 +1,35 @@
+fn three_sceneries() -> Notebook {
+  Notebook.blank(RoadMap { columns: 1, junction_count: 0, scenery_count: 3, roads: [], posts: [] })
+}
+
+fn Notebook.ends(self) -> List<(Int, Int)> { @ranges.map(range => (range.low, range.high)) }
+
+test "a gap between two tilts narrows both, and they then move together" {
+  tied = three_sceneries().with_finding(:apart(0, 1, 4))
+  expect tied.ends() == [(0, 4), (-4, 0), (-4, 4)]
+  expect tied.with_finding(:between(1, -1, 4)).ends() == [(3, 4), (-1, 0), (-4, 4)]
+  expect tied.with_finding(:apart(2, 1, -3)).ends() == [(3, 4), (-1, 0), (-4, -3)]
+  expect tied.with_finding(:between(0, -4, -1)).is_impossible()
+}
+
+test "a ball puts the tilt above, at or below what its road looks" {
+  road = land.Road { from: 0, to: 1, scenery: 2, looks: 1 }
+  expect read_roll(Roll { road, slope: :falls }) == :between(2, 2, 4)
+  expect read_roll(Roll { road, slope: :level }) == :between(2, 1, 1)
+  expect read_roll(Roll { road, slope: :climbs }) == :between(2, -4, 0)
+}
+
+test "an equation about three tilts is read once enough is known" {
+  equation = Equation { weights: [1, 1, -2], total: 6 }
+  expect three_sceneries().read_equation(equation) is none
+  expect three_sceneries().with_finding(:apart(0, 1, 4)).read_equation(equation) == :apart(0, 2, 5)
+
+  settled = three_sceneries().with_finding(:between(0, 3, 3)).with_finding(:between(1, -1, -1))
+  expect settled.read_equation(equation) == :between(2, -2, -2)
+}
+
+test "an equation that has been used has nothing new" {
+  equation = Equation { weights: [2, -2, 0], total: 8 }
+  expect three_sceneries().read_equation(equation) == :apart(0, 1, 4)
+  expect three_sceneries().with_finding(:apart(0, 1, 4)).read_equation(equation) is none
+}
