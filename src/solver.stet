@@ -1,0 +1,110 @@
+// Works a case out as a player could, from the map and the rolls alone.
+import ./land { Land, RoadMap, Roll }
+import ./notebook { Notebook, read_roll }
+import ./walks { Clue, all_clues }
+
+// Reads the clues until none has anything new. Each finding settles a group of sceneries or joins
+// two, so there are no more findings than sceneries.
+pub fn follow_clues(start: Notebook, clues: [Clue]) -> Notebook {
+  claim every tilts: List<Int> {
+    if start.allows(tilts) and every clue in clues { clue.equation.holds(tilts) } {
+      result.allows(tilts)
+    }
+  }
+
+  var known = start
+  while not known.is_impossible() {
+    invariant every tilts: List<Int> {
+      if start.allows(tilts) and every clue in clues { clue.equation.holds(tilts) } {
+        known.allows(tilts)
+      }
+    }
+
+    clue = revealing_clue(known, clues) else break
+    finding = known.read_equation(clue.equation) else panic("a revealing clue has a finding")
+    known = known.with_finding(finding)
+  }
+
+  known
+}
+
+// The first clue that adds to what's known.
+pub fn revealing_clue(known: Notebook, clues: [Clue]) -> Clue? {
+  claim if result is some(clue) { clues.has(clue) }
+
+  clues.first_where(clue => known.read_equation(clue.equation) is not none)
+}
+
+// Whether this land could be the truth, for all that the player has seen.
+pub spec fn could_be(land: Land, map: RoadMap, rolls: [Roll]) -> Bool {
+  land.fits(map) and every roll in rolls { land.shows(roll) }
+}
+
+pub fn deduce(map: RoadMap, rolls: [Roll]) -> Notebook {
+  claim every land: Land {
+    if could_be(land, map, rolls) { result.allows(land.tilts) }
+  }
+
+  var known = Notebook.blank(map)
+  for roll in rolls {
+    invariant every land: Land {
+      if could_be(land, map, rolls) { known.allows(land.tilts) }
+    }
+
+    known = known.with_finding(read_roll(roll))
+  }
+
+  follow_clues(known, all_clues(map))
+}
+
+// Returns the only land that agrees with the map and the rolls, or none if they don't settle it.
+pub fn solve(map: RoadMap, rolls: [Roll]) -> Land? {
+  claim if result is some(answer) {
+    every land: Land {
+      if could_be(land, map, rolls) { land == answer }
+    }
+  }
+
+  known = deduce(map, rolls)
+  if not known.is_settled() { return none }
+  tilts = known.ranges.map(range => range.low)
+  Land { heights: try heights_from(map, tilts), tilts }
+}
+
+// Carries the posted heights along the roads. Returns none if a junction is cut off from the posts.
+fn heights_from(map: RoadMap, tilts: [Int]) -> List<Int>? {
+  claim if result is some(heights) {
+    every land: Land {
+      if land.fits(map) and land.tilts == tilts { land.heights == heights }
+    }
+  }
+
+  var found = List.filled_by(map.junction_count, junction => map.posted_height(junction))
+  for _ in 0..map.junction_count {
+    invariant are_right(found, map, tilts)
+
+    for road in map.roads {
+      invariant are_right(found, map, tilts)
+
+      rise = road.looks - tilts[road.scenery]
+      if found[road.from] is some(height) {
+        found[road.to] = height + rise
+      } else if found[road.to] is some(height) {
+        found[road.from] = height - rise
+      }
+    }
+  }
+
+  if found.has(none) { return none }
+  found.map(height => height else panic("every junction was reached"))
+}
+
+spec fn are_right(found: [Int?], map: RoadMap, tilts: [Int]) -> Bool {
+  found.size == map.junction_count and every land: Land {
+    if land.fits(map) and land.tilts == tilts {
+      every junction, entry in found {
+        if entry is some(height) { height == land.heights[junction] }
+      }
+    }
+  }
+}
