@@ -111,6 +111,16 @@ pub fn Notebook.read_equation(self, equation: Equation) -> Finding? {
   @substituted(equation).solved()
 }
 
+pub fn Notebook.implies(self, equation: Equation) -> Bool {
+  simpler = @substituted(equation)
+  simpler.weights.all(weight => weight == 0) and simpler.total == 0
+}
+
+pub fn Notebook.refutes(self, equation: Equation) -> Bool {
+  simpler = @substituted(equation)
+  simpler.weights.all(weight => weight == 0) and simpler.total != 0
+}
+
 // Puts in the settled tilts, and writes each of the others in terms of the first in its group.
 pub fn Notebook.substituted(self, equation: Equation) -> Equation {
   claim every tilts: List<Int> {

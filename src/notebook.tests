@@ -33,3 +33,13 @@ test "an equation that has been used has nothing new" {
   expect three_sceneries().read_equation(equation) == :apart(0, 1, 4)
   expect three_sceneries().with_finding(:apart(0, 1, 4)).read_equation(equation) is none
 }
+
+test "a notebook implies or refutes an equation only if nothing in it is left open" {
+  tied = three_sceneries().with_finding(:apart(0, 1, 4))
+  verdicts = [([2, -2, 0], 8), ([2, -2, 0], 7), ([1, 0, -1], 0)].map(((weights, total)) => {
+    equation = Equation { weights, total }
+    (tied.implies(equation), tied.refutes(equation))
+  })
+
+  expect verdicts == [(true, false), (false, true), (false, false)]
+}
