@@ -6,12 +6,14 @@ import ./walks { Clue, all_clues }
 
 pub type Advice = settled | roll(road: Road, balls_needed: Int) | not_enough_balls
 
-pub type Planner { roads: List<Road>, clues: List<Clue> }
+pub type Planner { pub readonly roads: List<Road>, clues: List<Clue> }
 
 pub fn Planner.new(map: RoadMap) -> Planner { Planner { roads: map.roads, clues: all_clues(map) } }
 
 // Finds the roll that leaves the fewest still to make, in the worst case.
 pub fn Planner.advise(self, start: Notebook, most_balls: Int) -> Advice {
+  claim if result is :roll(road, _) { @roads.has(road) }
+
   known = follow_clues(start, @clues)
   if known.is_settled() { return :settled }
 
@@ -26,6 +28,8 @@ pub fn Planner.advise(self, start: Notebook, most_balls: Int) -> Advice {
 
 // A road for the first of these balls, after which the rest are sure to be enough.
 fn Planner.sure_road(self, known: Notebook, balls: Int) -> Road? {
+  claim if result is some(road) { @roads.has(road) }
+
   @roads.first_where(
     road => is_in_doubt(known, road) and Slope.all.all(slope => {
       @are_enough(known.with_finding(read_roll(Roll { road, slope })), balls - 1)

@@ -1,0 +1,85 @@
+// The cases that are offered to the player. Each is known by its level and its number.
+import random
+import ./land { Land, RoadMap, Roll }
+import ./planner { Planner }
+import ./solver { could_be, deduce, solve }
+import ./terrain { Shape }
+
+pub table Level | columns: Size | rows: Size | roads: Size | sceneries: Size | posts: Size
+    | balls: Size | fewest_deceptive: Size {
+  stroll | 3 | 2 | 7  | 2 | 1 | 2 | 1
+  ramble | 3 | 3 | 11 | 3 | 1 | 2 | 2
+  hike   | 4 | 3 | 14 | 4 | 2 | 2 | 3
+  trek   | 4 | 4 | 18 | 5 | 2 | 3 | 4
+}
+
+pub type Number = Int where it >= 1
+
+pub type Case {
+  pub readonly level: Level,
+  pub readonly number: Number,
+  pub readonly land: Land,
+  pub readonly map: RoadMap,
+  settling_rolls: List<Roll>,
+}
+  claim @land.fits(@map)
+  // The player has the balls for these rolls, and no other land agrees with them and the map.
+  claim @settling_rolls.size <= @level.balls
+  claim every roll in @settling_rolls { @map.roads.has(roll.road) and @land.shows(roll) }
+  claim every other: Land {
+    if could_be(other, @map, @settling_rolls) { other == @land }
+  }
+
+// Makes up countrysides until one is worth playing and fair.
+pub fn Case.new(level: Level, number: Number) -> Case {
+  shape = Shape {
+    columns: level.columns,
+    rows: level.rows,
+    roads: level.roads,
+    sceneries: level.sceneries,
+    posts: level.posts,
+  }
+
+  var rng = random.stream(number, Int(level))
+  loop {
+    (land, map) = terrain.make_up(shape, edit rng)
+    if is_worth_playing(level, land, map) and offer(level, number, land, map) is some(case) {
+      return case
+    }
+  }
+}
+
+// There are roads to catch out, the loops do most of the work, and the plan needs every ball.
+fn is_worth_playing(level: Level, land: Land, map: RoadMap) -> Bool {
+  if map.roads.count(road => road.is_deceptive(land.heights)) < level.fewest_deceptive {
+    return false
+  }
+
+  known = deduce(map, [])
+  open_groups =
+    Set.of(known.ranges.filter(range => not range.is_settled()).map(range => range.group))
+  open_groups.size <= level.balls - 1
+    and Planner(map).advise(known, level.balls) is :roll(_, needed)
+    and needed == level.balls
+}
+
+// Returns none unless there's a sure plan for the level's balls, and playing it settles the case.
+pub fn offer(level: Level, number: Number, land: Land, map: RoadMap) -> Case? {
+  proved require land.fits(map)
+
+  planner = Planner(map)
+  var rolls = List<Roll>()
+  while rolls.size < level.balls {
+    invariant rolls.size <= level.balls
+    invariant every roll in rolls { map.roads.has(roll.road) and land.shows(roll) }
+
+    match planner.advise(deduce(map, rolls), level.balls - rolls.size) {
+      :settled => break
+      :not_enough_balls => return none
+      :roll(road, _) => rolls.push(land.roll(road))
+    }
+  }
+
+  if solve(map, rolls) is none { return none }
+  Case { level, number, land, map, settling_rolls: rolls }
+}
