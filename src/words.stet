@@ -1,0 +1,35 @@
+// How junctions, roads, sceneries and numbers are written for the player.
+import unicode/wrapping
+import ./land { Road }
+
+// Each begins with its own letter, which is enough to type.
+pub const scenery_names: List<Text> = ["pines", "walls", "crags", "heath", "dunes"]
+
+const line_width = 78.0
+
+pub fn scenery(index: Size) -> Text { scenery_names[index] }
+
+pub fn junction(index: Size) -> Text { "{Char(u8('A' + index))}" }
+
+pub fn road(of: Road) -> Text { junction(of.from) + junction(of.to) }
+
+pub fn walk(stops: [Size]) -> Text { stops.map(stop => junction(stop)).join("-") }
+
+pub fn signed(number: Int) -> Text {
+  if number > 0 { "+{number}" } else { "{number}" }
+}
+
+// Joins items as in "A, B and C".
+pub fn listed(items: [Text]) -> Text {
+  if items.size < 2 { return items.join("") }
+  "{items[..items.size - 1].join(", ")} and {items[items.size - 1]}"
+}
+
+pub fn paragraph(text: Str) -> Text {
+  wrapping.at_spaces(text, line_width, word => F64(word.size)).join("\n")
+}
+
+expect [-3, 0, 2].map(number => signed(number)) == ["-3", "0", "+2"]
+expect walk([0, 1, 15]) == "A-B-P"
+expect listed(["A"]) == "A"
+expect listed(["A", "B", "C"]) == "A, B and C"
