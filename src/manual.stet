@@ -1,0 +1,42 @@
+// The longer texts that the player can ask for.
+
+pub const welcome = """
+  WHICH WAY IS DOWN
+
+  Visitors swear that balls roll uphill around here. Find the true height of
+  every junction, and name the roads that fool them.
+  Type rules to learn how, or help for the commands.
+  """
+
+pub const rules = """
+  The map shows how each road LOOKS. "pines +2" runs through the pines, and
+  seems to climb 2 metres along its arrow, or to drop 2 if you walk against it.
+
+  Each scenery tilts the eye by one hidden whole number, from -4 to +4. Along
+  the arrow of every road in that scenery,
+
+      true rise = looks - tilt
+
+  So if the pines tilt by +3, that road truly drops 1. It's DECEPTIVE: it looks
+  to slope one way and truly slopes the other, so a ball seems to roll uphill.
+  A road that's level, or that looks level, isn't deceptive.
+
+  Three things never lie:
+    Loops   A round trip ends at the height where it began. Whatever rise it
+            seems to have is all tilt, which tells you how its sceneries differ.
+    Posts   A height in square brackets, like [A 20], is true. So is the rise
+            from one post to another.
+    Balls   A ball rolls to the lower end of its road, or stays put if the road
+            is level. If it rolls down "pines +2" along the arrow, the pines
+            tilt by more than +2.
+
+  You never have to guess, but you have only a few balls. Work out the loops
+  first, and then roll where every outcome would narrow things down.
+  """
+
+pub const help = """
+  map                   draw the map again (or just press Enter)
+  new hike 12           start a case; the level and the number are optional.
+                        From the easiest: stroll, ramble, hike, trek
+  rules, help, quit
+  """
