@@ -35,6 +35,8 @@ pub const rules = """
   """
 
 pub const help = """
+  roll AB               roll a ball on the road from A to B
+  fetch                 get a ball back when you've none left (it's counted)
   map                   draw the map again (or just press Enter)
   new hike 12           start a case; the level and the number are optional.
                         From the easiest: stroll, ramble, hike, trek

@@ -26,6 +26,13 @@ test "a mistyped line is explained, and changes nothing" {
   (line, explanation) = each(
     ("dance", "I don't know that command."),
     ("quit now", "Type quit by itself."),
+    ("roll", "Name one road by its two ends, as in roll AB."),
+    ("roll abc", "Name one road"),
+    ("roll ae", "No road joins A and E."),
+    ("roll aa", "No road joins A and A."),
+    ("roll ag", "The junctions are A to F."),
+    ("roll é", "The junctions are A to F."),
+    ("fetch", "You still have a ball in hand."),
     ("new 0", "Type new, or add a level"),
     ("new hike trek", "Type new, or add a level"),
   )
@@ -38,4 +45,15 @@ test "a mistyped line is explained, and changes nothing" {
 test "any bytes at all get an answer" (line: List<u8>) {
   var session = valley_session()
   _ = session.answer(line, 1)
+}
+
+test "balls run out, a road is paid for once, and a ball can be fetched" {
+  var session = valley_session()
+  first = "The ball rolls from A down to B. You would swear that it rolled uphill! Balls left: 1."
+  expect session.type_line("roll AB") == first
+  expect session.type_line("r b-a") == first
+  expect session.type_line("roll b c") == "The ball rolls from C down to B. Balls left: 0."
+  expect session.type_line("roll DE").starts_with("You have no balls left.")
+  expect session.type_line("fetch").starts_with("You trudge")
+  expect session.type_line("roll DE") == "The ball rolls from D down to E. Balls left: 0."
 }

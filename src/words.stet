@@ -1,6 +1,6 @@
 // How junctions, roads, sceneries and numbers are written for the player.
 import unicode/wrapping
-import ./land { Road }
+import ./land { Road, Roll }
 
 // Each begins with its own letter, which is enough to type.
 pub const scenery_names: List<Text> = ["pines", "walls", "crags", "heath", "dunes"]
@@ -14,6 +14,15 @@ pub fn junction(index: Size) -> Text { "{Char(u8('A' + index))}" }
 pub fn road(of: Road) -> Text { junction(of.from) + junction(of.to) }
 
 pub fn walk(stops: [Size]) -> Text { stops.map(stop => junction(stop)).join("-") }
+
+pub fn roll(of: Roll) -> Text {
+  (from, to) = (junction(of.road.from), junction(of.road.to))
+  match of.slope {
+    :falls => "rolls from {from} down to {to}"
+    :level => "stays put between {from} and {to}"
+    :climbs => "rolls from {to} down to {from}"
+  }
+}
 
 pub fn signed(number: Int) -> Text {
   if number > 0 { "+{number}" } else { "{number}" }
