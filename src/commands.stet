@@ -1,7 +1,11 @@
 // Reads what the player types. A command that comes out of here names only things on the map.
 import ./cases { Level, Number }
-import ./land { Road, RoadMap }
+import ./land { Road, RoadMap, max_tilt }
+import ./sheet { Entry }
 import ./words
+
+// Every case's heights are well inside this, which is as much as fits in a junction on the map.
+const max_height = 99
 
 pub type Command =
   | map
@@ -10,6 +14,7 @@ pub type Command =
   | quit
   | roll(Road)
   | fetch
+  | write(List<Entry>)
   | new_case(level: Level?, number: Number?)
 
 // What was wrong with a line, in words for the player.
@@ -23,6 +28,13 @@ pub fn parse(line: [u8], map: RoadMap) -> Command {
     .map(word => copy word)
   verb = typed.first() else return :map
   rest = typed[1..]
+
+  // This comes first, since M is a junction as well as short for map.
+  if words.scenery_names.has(verb)
+      or (verb.size == 1 and rest.first() is some(value) and is_value(value)) {
+    return :write(typed.chunks(2).map(pair => parse_entry(pair, map)))
+  }
+
   match verb {
     "map" | "m" => alone(:map, verb, rest)
     "help" | "?" => alone(:help, verb, rest)
@@ -30,6 +42,8 @@ pub fn parse(line: [u8], map: RoadMap) -> Command {
     "quit" | "q" | "exit" => alone(:quit, verb, rest)
     "roll" | "r" => :roll(parse_one_road(rest, map))
     "fetch" => alone(:fetch, verb, rest)
+    "accuse" => :write(parse_roads(verb, rest, map).map(road => Entry.accuse(road)))
+    "pardon" => :write(parse_roads(verb, rest, map).map(road => Entry.pardon(road)))
     "new" => parse_new(rest)
     else => fail Mistake { message: "I don't know that command. Type help for the list." }
   }
@@ -58,6 +72,45 @@ fn parse_new(rest: [Text]) -> Command {
   }
 
   :new_case(level, number)
+}
+
+fn is_value(word: Str) -> Bool { word == "?" or word.bytes.any(byte => byte.is_digit()) }
+
+fn parse_entry(pair: [Text], map: RoadMap) -> Entry {
+  [name, value] = pair
+    else fail Mistake { message: "Give each junction or scenery a number, as in B 41 or pines -2." }
+
+  sceneries = words.scenery_names[..map.scenery_count]
+  if sceneries.find(name) is some(scenery) {
+    return :tilt(scenery, parse_metres(value, "A tilt", -max_tilt, max_tilt))
+  }
+
+  if name.size > 1 {
+    fail Mistake { message: "The sceneries here are {words.listed(sceneries)}." }
+  }
+
+  junction = parse_junction(name[0], map)
+  if map.posted_height(junction) is some(height) {
+    fail Mistake { message: "{words.junction(junction)} is posted as {height}, so leave it out." }
+  }
+
+  :height(junction, parse_metres(value, "A height", 0, max_height))
+}
+
+fn parse_metres(word: Str, what: Str, low: Int, high: Int) -> Int? {
+  if word == "?" { return none }
+  if word.to_int() is some(metres) and low <= metres <= high { return metres }
+  fail Mistake { message: "{what} is a whole number from {low} to {high}, or ? to rub it out." }
+}
+
+fn parse_roads(verb: Str, rest: [Text], map: RoadMap) -> List<Road> {
+  ends = parse_junctions(rest, map)
+  if ends.is_empty() or ends.size % 2 == 1 {
+    example = "{verb} {words.road(map.roads[0])}"
+    fail Mistake { message: "Name each road by its two ends, as in {example}." }
+  }
+
+  ends.chunks(2).map(pair => find_road(pair[0], pair[1], map))
 }
 
 fn parse_one_road(rest: [Text], map: RoadMap) -> Road {

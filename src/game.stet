@@ -1,7 +1,7 @@
 // One case in play. It uses no ports, and leaves the wording of its answers to the session.
 import ./cases { Case }
 import ./land { Road, Roll }
-import ./sheet { Sheet }
+import ./sheet { Entry, Sheet }
 
 pub type Game {
   pub readonly case: Case,
@@ -35,4 +35,8 @@ pub fn Game.roll(edit self, road: Road) -> Roll {
 pub fn Game.fetch_ball(edit self) {
   if @balls_left() > 0 { fail Refusal.balls_in_hand }
   @balls_fetched += 1
+}
+
+pub fn Game.write(edit self, entries: [Entry]) {
+  for entry in entries { @sheet.write(entry) }
 }

@@ -38,6 +38,10 @@ fn Session.obey(edit self, command: Command, fresh_number: Number) -> Reply {
       @game.fetch_ball()
       copy "You trudge down the hill and fetch a ball. It goes on your record."
     }
+    :write(entries) => {
+      @game.write(entries)
+      @overview()
+    }
     :new_case(level, number) => {
       @game = Game(Case(level else @game.case.level, number else fresh_number))
       @overview()

@@ -33,6 +33,18 @@ test "a mistyped line is explained, and changes nothing" {
     ("roll ag", "The junctions are A to F."),
     ("roll é", "The junctions are A to F."),
     ("fetch", "You still have a ball in hand."),
+    ("b 19 c", "Give each junction or scenery a number"),
+    ("pines", "Give each junction or scenery a number"),
+    ("b 19 c 100", "A height is a whole number from 0 to 99"),
+    ("b 1.5", "A height is a whole number"),
+    ("b 99999999999999999999", "A height is a whole number"),
+    ("b 19 a 21", "A is posted as 20"),
+    ("m 19", "The junctions are A to F."),
+    ("pines 5", "A tilt is a whole number from -4 to 4"),
+    ("crags 1", "The sceneries here are pines and walls."),
+    ("accuse", "Name each road by its two ends, as in accuse AB."),
+    ("accuse ab c", "Name each road"),
+    ("accuse ab ae", "No road joins A and E."),
     ("new 0", "Type new, or add a level"),
     ("new hike trek", "Type new, or add a level"),
   )
@@ -56,4 +68,20 @@ test "balls run out, a road is paid for once, and a ball can be fetched" {
   expect session.type_line("roll DE").starts_with("You have no balls left.")
   expect session.type_line("fetch").starts_with("You trudge")
   expect session.type_line("roll DE") == "The ball rolls from D down to E. Balls left: 0."
+}
+
+test "heights and tilts are written several at a time, and rubbed out" {
+  var session = valley_session()
+  expect session.type_line("B=19, c 20 pines +3 walls -1").contains("(B 19)")
+  _ = session.type_line("c ? walls ?")
+  expect session.game.sheet.heights == [20, 19, none, none, none, none]
+  expect session.game.sheet.tilts == [3, none]
+}
+
+test "a road is accused once, from either end, until it's pardoned" {
+  var session = valley_session()
+  _ = session.type_line("accuse AB BA EB")
+  expect session.game.sheet.accused.map(road => words.road(road)) == ["AB", "BE"]
+  _ = session.type_line("pardon ba")
+  expect session.game.sheet.accused.map(road => words.road(road)) == ["BE"]
 }

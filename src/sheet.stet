@@ -10,6 +10,13 @@ pub data Sheet {
   accused: List<Road> = [],
 }
 
+// Something to write on the sheet. None rubs out what was there.
+pub type Entry =
+  | height(junction: Size, metres: Int?)
+  | tilt(scenery: Size, metres: Int?)
+  | accuse(Road)
+  | pardon(Road)
+
 pub fn Sheet.new(map: RoadMap) -> Sheet {
   Sheet {
     map,
@@ -19,3 +26,14 @@ pub fn Sheet.new(map: RoadMap) -> Sheet {
 }
 
 pub fn Sheet.roll_on(self, road: Road) -> Roll? { @rolls.first_where(roll => roll.road == road) }
+
+pub fn Sheet.write(edit self, entry: Entry) {
+  claim @map == old @map and @rolls == old @rolls
+
+  match entry {
+    :height(junction, metres) => @heights[junction] = metres
+    :tilt(scenery, metres) => @tilts[scenery] = metres
+    :accuse(road) => _ = @accused.push_unique(road)
+    :pardon(road) => @accused.retain(accused => accused != road)
+  }
+}

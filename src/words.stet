@@ -2,7 +2,7 @@
 import unicode/wrapping
 import ./land { Road, Roll }
 
-// Each begins with its own letter, which is enough to type.
+// Each has five letters, so that it fits on a road of the map.
 pub const scenery_names: List<Text> = ["pines", "walls", "crags", "heath", "dunes"]
 
 const line_width = 78.0
