@@ -14,6 +14,8 @@ pub type Command =
   | quit
   | roll(Road)
   | fetch
+  | check
+  | reveal_answer
   | write(List<Entry>)
   | new_case(level: Level?, number: Number?)
 
@@ -44,6 +46,8 @@ pub fn parse(line: [u8], map: RoadMap) -> Command {
     "fetch" => alone(:fetch, verb, rest)
     "accuse" => :write(parse_roads(verb, rest, map).map(road => Entry.accuse(road)))
     "pardon" => :write(parse_roads(verb, rest, map).map(road => Entry.pardon(road)))
+    "check" => alone(:check, verb, rest)
+    "reveal" => alone(:reveal_answer, verb, rest)
     "new" => parse_new(rest)
     else => fail Mistake { message: "I don't know that command. Type help for the list." }
   }

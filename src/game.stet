@@ -1,18 +1,22 @@
 // One case in play. It uses no ports, and leaves the wording of its answers to the session.
 import ./cases { Case }
-import ./land { Road, Roll }
+import ./land { Land, Road, Roll }
 import ./sheet { Entry, Sheet }
 
 pub type Game {
   pub readonly case: Case,
   pub readonly sheet: Sheet,
   pub readonly balls_fetched: Size = 0,
+  pub readonly wrong_answers: Size = 0,
+  pub readonly status: Status = :open,
 }
   claim @sheet.map == @case.map
   claim every roll in @sheet.rolls { @case.land.shows(roll) }
   claim @sheet.rolls.size <= @case.level.balls + @balls_fetched
 
-pub type Refusal = no_balls_left | balls_in_hand
+pub type Status = open | solved | given_up
+pub type Refusal = no_balls_left | balls_in_hand | case_closed
+pub type Verdict = unfinished | wrong_heights | wrong_roads | right
 
 pub fn Game.new(case: Case) -> Game { Game { case, sheet: Sheet(case.map) } }
 
@@ -40,3 +44,50 @@ pub fn Game.fetch_ball(edit self) {
 pub fn Game.write(edit self, entries: [Entry]) {
   for entry in entries { @sheet.write(entry) }
 }
+
+// An unfinished answer isn't judged, so it costs nothing and gives nothing away.
+pub fn Game.check(edit self) -> Verdict {
+  claim (result is :right) == is_right(@sheet, @case.land)
+  claim @status == if result is :right { :solved } else { old @status }
+  claim @sheet == old @sheet and @case == old @case
+
+  verdict = judge(@sheet, @case.land.heights)
+  match verdict {
+    :unfinished => {}
+    :wrong_heights | :wrong_roads => @wrong_answers += 1
+    :right => @status = :solved
+  }
+
+  verdict
+}
+
+fn judge(sheet: Sheet, heights: [Int]) -> Verdict {
+  if sheet.heights.has(none) { return :unfinished }
+  if sheet.heights != filled_in(heights) { return :wrong_heights }
+  if sheet.misjudged_road(heights) is none { :right } else { :wrong_roads }
+}
+
+// Every height is right, and a road is accused just if it looks to go one way and goes the other.
+spec fn is_right(sheet: Sheet, land: Land) -> Bool {
+  sheet.heights.size == land.heights.size
+    and every junction, height in land.heights { sheet.heights[junction] == height }
+    and every road in sheet.map.roads {
+      land.explains(road)
+        and sheet.accused.has(road)
+          == ((road.looks > 0 and land.heights[road.to] < land.heights[road.from])
+            or (road.looks < 0 and land.heights[road.to] > land.heights[road.from]))
+    }
+}
+
+// Closes the case, with the answer written on the sheet.
+pub fn Game.give_up(edit self) {
+  claim is_right(@sheet, @case.land)
+
+  land = @case.land
+  @sheet.heights = filled_in(land.heights)
+  @sheet.tilts = filled_in(land.tilts)
+  @sheet.accused = @sheet.map.roads.filter(road => road.is_deceptive(land.heights))
+  @status = :given_up
+}
+
+fn filled_in(numbers: [Int]) -> List<Int?> { numbers.map(number => some(number)) }

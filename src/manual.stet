@@ -40,6 +40,8 @@ pub const help = """
   pines -2              note a tilt, and the map shows what its roads then do
   roll AB               roll a ball on the road from A to B
   fetch                 get a ball back when you've none left (it's counted)
+  check                 hand in your heights and accusations
+  reveal                give up, and see the answer
   map                   draw the map again (or just press Enter)
   new hike 12           start a case; the level and the number are optional.
                         From the easiest: stroll, ramble, hike, trek

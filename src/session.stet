@@ -28,6 +28,8 @@ pub fn Session.answer(edit self, line: [u8], fresh_number: Number) -> Reply {
 }
 
 fn Session.obey(edit self, command: Command, fresh_number: Number) -> Reply {
+  if @game.status is not :open and needs_open_case(command) { fail Refusal.case_closed }
+
   :say(match command {
     :quit => return :quit
     :map => @overview()
@@ -42,6 +44,11 @@ fn Session.obey(edit self, command: Command, fresh_number: Number) -> Reply {
       @game.write(entries)
       @overview()
     }
+    :check => @check()
+    :reveal_answer => {
+      @game.give_up()
+      "{@overview()}\n\n{paragraph("{truth(@game.case)} Type new for another case.")}"
+    }
     :new_case(level, number) => {
       @game = Game(Case(level else @game.case.level, number else fresh_number))
       @overview()
@@ -49,9 +56,15 @@ fn Session.obey(edit self, command: Command, fresh_number: Number) -> Reply {
   })
 }
 
+table needs_open_case(command: Command) -> Bool {
+  :roll(_) or :fetch or :write(_) or :check or :reveal_answer => true
+  :map or :help or :rules or :quit or :new_case(_, _)         => false
+}
+
 table explain(refusal: Refusal) -> Str {
   :no_balls_left => "You have no balls left. If you need another, type fetch."
   :balls_in_hand => "You still have a ball in hand."
+  :case_closed   => "This case is closed. Type new for another."
 }
 
 fn Session.overview(self) -> Text {
@@ -66,4 +79,38 @@ fn Session.roll(edit self, road: Road) -> Text {
     (roll.slope is :falls and road.looks > 0) or (roll.slope is :climbs and road.looks < 0)
   wonder = if seems_uphill { " You would swear that it rolled uphill!" } else { "" }
   paragraph("The ball {words.roll(roll)}.{wonder} Balls left: {@game.balls_left()}.")
+}
+
+fn Session.check(edit self) -> Text {
+  paragraph(match @game.check() {
+    :unfinished => {
+      blanks = @game.sheet.blank_junctions().map(junction => words.junction(junction))
+      "Fill in {words.listed(blanks)} first."
+    }
+    :wrong_heights => "Not yet: at least one height is wrong."
+    :wrong_roads => "Every height is right! But you haven't accused exactly the deceptive roads."
+    :right => "Solved! {truth(@game.case)} {record(@game)} {invitation(@game.case.level)}"
+  })
+}
+
+fn truth(case: Case) -> Text {
+  tilts = List.filled_by(
+    case.land.tilts.size,
+    scenery => "{words.scenery(scenery)} {words.signed(case.land.tilts[scenery])}",
+  )
+  deceptive = case.map.roads.filter(road => road.is_deceptive(case.land.heights))
+  roads = words.listed(deceptive.map(road => words.road(road)))
+  "The tilts are {words.listed(tilts)}, and balls seem to roll uphill on {roads}."
+}
+
+fn record(game: Game) -> Text {
+  blemishes = [(game.balls_fetched, "fetched ball"), (game.wrong_answers, "wrong answer")]
+    .filter(((count, _)) => count > 0)
+    .map(((count, noun)) => count.with_noun(noun, "{noun}s"))
+  if blemishes.is_empty() { "A flawless survey." } else { "It took {words.listed(blemishes)}." }
+}
+
+fn invitation(level: Level) -> Text {
+  harder = Level.all.get(Int(level) + 1) else return "Type new for another case."
+  "Type new for another case, or new {harder.name} for a harder one."
 }

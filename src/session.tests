@@ -85,3 +85,39 @@ test "a road is accused once, from either end, until it's pardoned" {
   _ = session.type_line("pardon ba")
   expect session.game.sheet.accused.map(road => words.road(road)) == ["BE"]
 }
+
+const valley_heights = "b 19 c 20 d 22 e 21 f 19"
+
+test "the right heights and roads solve the case, and close it" {
+  var session = valley_session()
+  expect session.type_line("check") == "Fill in B, C, D, E and F first."
+  _ = session.type_line(valley_heights)
+  _ = session.type_line("accuse ab")
+  expect session.type_line("check")
+    == "Solved! The tilts are pines +3 and walls -1, and balls seem to roll uphill on AB. "
+      + "A flawless survey. Type new for another case, or new ramble for a harder one."
+  for line in ["b 1", "roll ab", "fetch", "pardon ab", "check", "reveal"] {
+    expect session.type_line(line).starts_with("This case is closed.")
+  }
+}
+
+test "a wrong height, a missed road and an honest road accused are each refused, and counted" {
+  var session = valley_session()
+  _ = session.type_line("{valley_heights} f 18")
+  expect session.type_line("check") == "Not yet: at least one height is wrong."
+  _ = session.type_line("f 19")
+  expect session.type_line("check").starts_with("Every height is right! But")
+  _ = session.type_line("accuse ab ad")
+  expect session.type_line("check").starts_with("Every height is right! But")
+  _ = session.type_line("pardon ad")
+  expect session.type_line("check").contains("It took 3 wrong answers.")
+}
+
+test "giving up shows the answer, which can't then be handed in" {
+  var session = valley_session()
+  shown = session.type_line("reveal")
+  expect shown.contains("[A 20]-- pines +2! ->(B 19)") and shown.contains("(F 19)")
+  expect session.type_line("check").starts_with("This case is closed.")
+  _ = session.type_line("new")
+  expect session.type_line("check").starts_with("Fill in")
+}

@@ -27,6 +27,10 @@ pub fn Sheet.new(map: RoadMap) -> Sheet {
 
 pub fn Sheet.roll_on(self, road: Road) -> Roll? { @rolls.first_where(roll => roll.road == road) }
 
+pub fn Sheet.blank_junctions(self) -> List<Size> {
+  List.filled_by(@heights.size, junction => Size(junction)).filter(at => @heights[at] is none)
+}
+
 pub fn Sheet.write(edit self, entry: Entry) {
   claim @map == old @map and @rolls == old @rolls
 
@@ -36,4 +40,9 @@ pub fn Sheet.write(edit self, entry: Entry) {
     :accuse(road) => _ = @accused.push_unique(road)
     :pardon(road) => @accused.retain(accused => accused != road)
   }
+}
+
+// The first road that's accused and shouldn't be, or the reverse, if these are the true heights.
+pub fn Sheet.misjudged_road(self, heights: [Int]) -> Road? {
+  @map.roads.first_where(road => @accused.has(road) != road.is_deceptive(heights))
 }
