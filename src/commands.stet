@@ -14,6 +14,7 @@ pub type Command =
   | quit
   | roll(Road)
   | fetch
+  | walk(stops: List<Size>)
   | check
   | reveal_answer
   | write(List<Entry>)
@@ -46,6 +47,7 @@ pub fn parse(line: [u8], map: RoadMap) -> Command {
     "fetch" => alone(:fetch, verb, rest)
     "accuse" => :write(parse_roads(verb, rest, map).map(road => Entry.accuse(road)))
     "pardon" => :write(parse_roads(verb, rest, map).map(road => Entry.pardon(road)))
+    "walk" | "w" => :walk(parse_walk(rest, map))
     "check" => alone(:check, verb, rest)
     "reveal" => alone(:reveal_answer, verb, rest)
     "new" => parse_new(rest)
@@ -123,6 +125,16 @@ fn parse_one_road(rest: [Text], map: RoadMap) -> Road {
   }
 
   find_road(from, to, map)
+}
+
+fn parse_walk(rest: [Text], map: RoadMap) -> List<Size> {
+  stops = parse_junctions(rest, map)
+  if stops.size < 2 {
+    fail Mistake { message: "List the junctions in order, as in walk ABEDA." }
+  }
+
+  for at in 1..stops.size { _ = find_road(stops[at - 1], stops[at], map) }
+  stops
 }
 
 fn find_road(from: Size, to: Size, map: RoadMap) -> Road {

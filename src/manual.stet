@@ -38,6 +38,7 @@ pub const help = """
   B 41  C 39            fill in heights, one or several; B ? rubs one out
   accuse AB BE          name deceptive roads, shown by !; pardon AB undoes it
   pines -2              note a tilt, and the map shows what its roads then do
+  walk ABEDA            add up the roads of a loop, or of any other walk
   roll AB               roll a ball on the road from A to B
   fetch                 get a ball back when you've none left (it's counted)
   check                 hand in your heights and accusations

@@ -4,6 +4,7 @@ import ./commands { Command }
 import ./drawing
 import ./game { Game, Refusal }
 import ./land { Road }
+import ./ledger
 import ./manual
 import ./words { paragraph }
 
@@ -44,6 +45,7 @@ fn Session.obey(edit self, command: Command, fresh_number: Number) -> Reply {
       @game.write(entries)
       @overview()
     }
+    :walk(stops) => ledger.describe(@game.sheet.map, stops)
     :check => @check()
     :reveal_answer => {
       @game.give_up()
@@ -57,8 +59,8 @@ fn Session.obey(edit self, command: Command, fresh_number: Number) -> Reply {
 }
 
 table needs_open_case(command: Command) -> Bool {
-  :roll(_) or :fetch or :write(_) or :check or :reveal_answer => true
-  :map or :help or :rules or :quit or :new_case(_, _)         => false
+  :roll(_) or :fetch or :write(_) or :check or :reveal_answer     => true
+  :walk(_) or :map or :help or :rules or :quit or :new_case(_, _) => false
 }
 
 table explain(refusal: Refusal) -> Str {

@@ -45,6 +45,8 @@ test "a mistyped line is explained, and changes nothing" {
     ("accuse", "Name each road by its two ends, as in accuse AB."),
     ("accuse ab c", "Name each road"),
     ("accuse ab ae", "No road joins A and E."),
+    ("walk a", "List the junctions in order"),
+    ("walk abf", "No road joins B and F."),
     ("new 0", "Type new, or add a level"),
     ("new hike trek", "Type new, or add a level"),
   )
@@ -120,4 +122,10 @@ test "giving up shows the answer, which can't then be handed in" {
   expect session.type_line("check").starts_with("This case is closed.")
   _ = session.type_line("new")
   expect session.type_line("check").starts_with("Fill in")
+}
+
+test "a walk is added up for free" {
+  var session = valley_session()
+  expect session.type_line("walk A-B-E-D-A").ends_with("so 2 x pines - 2 x walls = +8.")
+  expect session == valley_session()
 }
