@@ -1,0 +1,120 @@
+// Chooses the next hint. It sees only the player's sheet, so every hint is a deduction that the
+// player could have made.
+import ./equations { Finding }
+import ./land { Land, Road, Roll }
+import ./notebook { Notebook, read_roll }
+import ./planner { Planner }
+import ./sheet { Sheet }
+import ./solver { could_be, deduce, revealing_clue, solve }
+import ./walks { Clue, Leg, all_clues, leg_between }
+
+pub type Hint =
+  | trace(Clue)
+  | work_out(Clue, finding: Finding, before: Notebook, after: Notebook)
+  | read_ball(Roll, before: Notebook, after: Notebook)
+  | roll(Road, balls_needed: Int, known: Notebook)
+  | fix_note(scenery: Size, tilt: Int)
+  | climb(Leg, answer: Land)
+  | fix_road(Road, answer: Land)
+  | hand_in
+
+pub type Tutor {
+  pub readonly told: Notebook,
+  traced: List<Size> = [],  // The walk that was last traced. The next hint about it works it out.
+}
+
+pub fn Tutor.new(sheet: Sheet) -> Tutor { Tutor { told: Notebook.blank(sheet.map) } }
+
+// `most_balls` has to be enough to settle the case from its start.
+pub fn Tutor.hint(edit self, sheet: Sheet, most_balls: Int) -> Hint {
+  // What the player has been told never rules out a land that could be the true one.
+  claim every land: Land {
+    if could_be(land, sheet.map, sheet.rolls) and (old @told).allows(land.tilts) {
+      @told.allows(land.tilts)
+    }
+  }
+
+  claim if result is :climb(_, answer) | :fix_road(_, answer) {
+    every land: Land {
+      if could_be(land, sheet.map, sheet.rolls) { land == answer }
+    }
+  }
+
+  @told = with_sound_notes(@told, sheet)
+  answer = solve(sheet.map, sheet.rolls)
+  if answer is some(land) and (@told.is_settled() or next_climb(sheet, land) is none) {
+    return finishing_hint(sheet, land)
+  }
+
+  before = @told
+  if revealing_clue(before, all_clues(sheet.map)) is some(clue) {
+    if @traced != clue.stops {
+      @traced = clue.stops
+      return :trace(clue)
+    }
+
+    finding = before.read_equation(clue.equation) else panic("a revealing clue has a finding")
+    @told = before.with_finding(finding)
+    return :work_out(clue, finding, before, @told)
+  }
+
+  if sheet.rolls.first_where(roll => before.with_finding(read_roll(roll)) != before) is some(roll) {
+    @told = before.with_finding(read_roll(roll))
+    return :read_ball(roll, before, @told)
+  }
+
+  :roll(road, needed) = Planner(sheet.map).advise(before, most_balls) else {
+    panic("knowing more never makes a case need more balls")
+  }
+
+  :roll(road, needed, before)
+}
+
+// A tilt that the player has deduced needs no explaining. One that's only a lucky guess is ignored.
+fn with_sound_notes(take told: Notebook, sheet: Sheet) -> Notebook {
+  claim every land: Land {
+    if could_be(land, sheet.map, sheet.rolls) and (old told).allows(land.tilts) {
+      result.allows(land.tilts)
+    }
+  }
+
+  for scenery, range in deduce(sheet.map, sheet.rolls).ranges {
+    invariant every land: Land {
+      if could_be(land, sheet.map, sheet.rolls) and (old told).allows(land.tilts) {
+        told.allows(land.tilts)
+      }
+    }
+
+    if range.is_settled() and sheet.tilts[scenery] == range.low {
+      told = told.with_finding(:between(scenery, range.low, range.high))
+    }
+  }
+
+  told
+}
+
+fn finishing_hint(sheet: Sheet, answer: Land) -> Hint {
+  if next_climb(sheet, answer) is some(leg) {
+    // A wrong note puts wrong rises all over the map, so it's mended before any height.
+    for scenery, note in sheet.tilts {
+      tilt = answer.tilts[scenery]
+      if note is some(noted) and noted != tilt { return :fix_note(scenery, tilt) }
+    }
+
+    return :climb(leg, answer)
+  }
+
+  if sheet.misjudged_road(answer.heights) is some(road) {
+    :fix_road(road, answer)
+  } else {
+    :hand_in
+  }
+}
+
+// A road from a height that the player has right to one that's blank or wrong.
+fn next_climb(sheet: Sheet, answer: Land) -> Leg? {
+  is_right = List.filled_by(answer.heights.size, at => sheet.heights[at] == answer.heights[at])
+  road = try sheet.map.roads.first_where(road => is_right[road.from] != is_right[road.to])
+  (from, to) = if is_right[road.from] { (road.from, road.to) } else { (road.to, road.from) }
+  leg_between(sheet.map, from, to)
+}
