@@ -14,6 +14,7 @@ pub type Command =
   | quit
   | roll(Road)
   | fetch
+  | hint
   | walk(stops: List<Size>)
   | check
   | reveal_answer
@@ -48,6 +49,7 @@ pub fn parse(line: [u8], map: RoadMap) -> Command {
     "accuse" => :write(parse_roads(verb, rest, map).map(road => Entry.accuse(road)))
     "pardon" => :write(parse_roads(verb, rest, map).map(road => Entry.pardon(road)))
     "walk" | "w" => :walk(parse_walk(rest, map))
+    "hint" | "h" => alone(:hint, verb, rest)
     "check" => alone(:check, verb, rest)
     "reveal" => alone(:reveal_answer, verb, rest)
     "new" => parse_new(rest)

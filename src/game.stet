@@ -2,23 +2,30 @@
 import ./cases { Case }
 import ./land { Land, Road, Roll }
 import ./sheet { Entry, Sheet }
+import ./tutor { Hint, Tutor }
 
 pub type Game {
   pub readonly case: Case,
   pub readonly sheet: Sheet,
+  tutor: Tutor,
+  pub readonly hints_taken: Size = 0,
   pub readonly balls_fetched: Size = 0,
   pub readonly wrong_answers: Size = 0,
   pub readonly status: Status = :open,
 }
   claim @sheet.map == @case.map
   claim every roll in @sheet.rolls { @case.land.shows(roll) }
+  claim @tutor.told.allows(@case.land.tilts)
   claim @sheet.rolls.size <= @case.level.balls + @balls_fetched
 
 pub type Status = open | solved | given_up
 pub type Refusal = no_balls_left | balls_in_hand | case_closed
 pub type Verdict = unfinished | wrong_heights | wrong_roads | right
 
-pub fn Game.new(case: Case) -> Game { Game { case, sheet: Sheet(case.map) } }
+pub fn Game.new(case: Case) -> Game {
+  sheet = Sheet(case.map)
+  Game { case, sheet, tutor: Tutor(sheet) }
+}
 
 pub fn Game.balls_left(self) -> Size { @case.level.balls + @balls_fetched - @sheet.rolls.size }
 
@@ -43,6 +50,13 @@ pub fn Game.fetch_ball(edit self) {
 
 pub fn Game.write(edit self, entries: [Entry]) {
   for entry in entries { @sheet.write(entry) }
+}
+
+pub fn Game.hint(edit self) -> Hint {
+  claim if result is :climb(_, answer) | :fix_road(_, answer) { answer == @case.land }
+
+  @hints_taken += 1
+  @tutor.hint(@sheet, @case.level.balls)
 }
 
 // An unfinished answer isn't judged, so it costs nothing and gives nothing away.

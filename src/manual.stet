@@ -5,7 +5,7 @@ pub const welcome = """
 
   Visitors swear that balls roll uphill around here. Find the true height of
   every junction, and name the roads that fool them.
-  Type rules to learn how, or help for the commands.
+  Type rules to learn how, help for the commands, or hint to be shown the way.
   """
 
 pub const rules = """
@@ -37,10 +37,11 @@ pub const rules = """
 pub const help = """
   B 41  C 39            fill in heights, one or several; B ? rubs one out
   accuse AB BE          name deceptive roads, shown by !; pardon AB undoes it
-  pines -2              note a tilt, and the map shows what its roads then do
+  pines -2              note a tilt; its roads then show a true rise, as "so +1"
   walk ABEDA            add up the roads of a loop, or of any other walk
   roll AB               roll a ball on the road from A to B
   fetch                 get a ball back when you've none left (it's counted)
+  hint                  trace a revealing loop, or get the next step
   check                 hand in your heights and accusations
   reveal                give up, and see the answer
   map                   draw the map again (or just press Enter)

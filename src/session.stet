@@ -3,7 +3,8 @@ import ./cases { Case, Level, Number }
 import ./commands { Command }
 import ./drawing
 import ./game { Game, Refusal }
-import ./land { Road }
+import ./hint_text
+import ./land { Road, max_tilt }
 import ./ledger
 import ./manual
 import ./words { paragraph }
@@ -46,6 +47,10 @@ fn Session.obey(edit self, command: Command, fresh_number: Number) -> Reply {
       @overview()
     }
     :walk(stops) => ledger.describe(@game.sheet.map, stops)
+    :hint => {
+      hint = @game.hint()
+      hint_text.describe(hint, @game.sheet, @game.balls_left())
+    }
     :check => @check()
     :reveal_answer => {
       @game.give_up()
@@ -59,8 +64,8 @@ fn Session.obey(edit self, command: Command, fresh_number: Number) -> Reply {
 }
 
 table needs_open_case(command: Command) -> Bool {
-  :roll(_) or :fetch or :write(_) or :check or :reveal_answer     => true
-  :walk(_) or :map or :help or :rules or :quit or :new_case(_, _) => false
+  :roll(_) or :fetch or :hint or :write(_) or :check or :reveal_answer => true
+  :walk(_) or :map or :help or :rules or :quit or :new_case(_, _)      => false
 }
 
 table explain(refusal: Refusal) -> Str {
@@ -72,11 +77,11 @@ table explain(refusal: Refusal) -> Str {
 fn Session.overview(self) -> Text {
   case = @game.case
   heading = "Case: {case.level.name} {case.number}    Balls left: {@game.balls_left()}"
-  "{heading}\n\n{drawing.draw(@game.sheet)}"
+  "{heading}    Each tilt is from {-max_tilt} to +{max_tilt}\n\n{drawing.draw(@game.sheet)}"
 }
 
 fn Session.roll(edit self, road: Road) -> Text {
-  roll = @game.roll(road)
+  roll = @game.roll(road)  // allow(slow-guard): a map has few roads
   seems_uphill =
     (roll.slope is :falls and road.looks > 0) or (roll.slope is :climbs and road.looks < 0)
   wonder = if seems_uphill { " You would swear that it rolled uphill!" } else { "" }
@@ -106,7 +111,11 @@ fn truth(case: Case) -> Text {
 }
 
 fn record(game: Game) -> Text {
-  blemishes = [(game.balls_fetched, "fetched ball"), (game.wrong_answers, "wrong answer")]
+  blemishes = [
+    (game.hints_taken, "hint"),
+    (game.balls_fetched, "fetched ball"),
+    (game.wrong_answers, "wrong answer"),
+  ]
     .filter(((count, _)) => count > 0)
     .map(((count, noun)) => count.with_noun(noun, "{noun}s"))
   if blemishes.is_empty() { "A flawless survey." } else { "It took {words.listed(blemishes)}." }

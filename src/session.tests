@@ -129,3 +129,104 @@ test "a walk is added up for free" {
   expect session.type_line("walk A-B-E-D-A").ends_with("so 2 x pines - 2 x walls = +8.")
   expect session == valley_session()
 }
+
+test "hints talk a player through the valley" {
+  var session = valley_session()
+  traced = session.type_line("hint")
+  expect traced.contains("[A 20]== pines +2 ==>(B  ?)-- pines +4 -->(C  ?)")
+  expect traced.contains("Follow the loop A-B-E-D-A")
+  expect session.type_line("hint").ends_with(
+    "That means pines = walls + 4. With all that's known so far, pines is from 0 to +4 and walls is from -4 to 0."
+  )
+  expect session.type_line("hint")
+    .ends_with("Type roll AB to learn whether it's above, at or below +2.")
+  _ = session.type_line("roll ab")
+  expect session.type_line("hint").contains("So the tilt of the pines is more than +2.")
+  _ = session.type_line("roll bc")
+  expect session.type_line("hint")
+    .ends_with("is less than +4. With all that's known so far, pines = +3 and walls = -1.")
+  expect session.type_line("hint")
+    == "A is 20. The road from there to B truly rises +2 - pines, and pines = +3, which makes -1. So B is 19."
+  _ = session.type_line(valley_heights)
+  expect session.type_line("hint")
+    == "AB looks +2, and truly rises -1. It's deceptive, so type accuse AB."
+}
+
+// Does what the hints say, going only by their words, and returns the answer to the final check.
+fn Session.follow_hints(edit self) -> Text {
+  for _ in 0..100 {
+    hint = @type_line("hint")
+    expect_tilts_are_true(hint, @game.case)
+    said = hint.replace(".", "").words().map(word => copy word)
+    match said {
+      [.., "Type", "check"] => return @type_line("check")
+      [.., "type", verb, road] => _ = @type_line("{verb} {road}")
+      [.., "So", junction, "is", height] => _ = @type_line("{junction} {height}")
+      ["Your", "note", .., scenery, "is", tilt] => _ = @type_line("{scenery} {tilt}")
+      else => if said.find("roll") is some(at) {
+        if @game.balls_left() == 0 { _ = @type_line("fetch") }
+        _ = @type_line("roll {said[at + 1]}")
+      }
+    }
+  }
+
+  panic("the hints go round in circles")
+}
+
+// Checks each statement such as "pines is from 0 to +4" or "pines = walls + 4" against the truth.
+// The sum that a hint opens with is left out, since the ledger has its own tests.
+fn expect_tilts_are_true(hint: Str, case: Case) {
+  prose = hint.split_text("truly").list().last() else ""
+  (_, after_sum) = prose.cut('.')
+  said = (after_sum else "").replace(".", "").replace(",", "").words().map(word => copy word)
+  for at, word in said {
+    tilt = tilt_named(word, case) else continue
+    match said[at + 1..] {
+      ["is", "from", low, "to", high, ..] => expect number(low) <= tilt <= number(high)
+      ["=", other, sign, gap, ..] if sign == "+" or sign == "-" =>
+        expect tilt_named(other, case) == tilt - number(sign + gap)
+      ["=", other, ..] => expect tilt == (tilt_named(other, case) else number(other))
+      else => {}
+    }
+  }
+}
+
+fn tilt_named(word: Str, case: Case) -> Int? { case.land.tilts[try words.scenery_names.find(word)] }
+
+fn number(word: Str) -> Int {
+  word.to_int() else panic("a hint has a word in place of a number")
+}
+
+test "following the hints solves a case with the balls that were given" {
+  var session = Session(each(Level.all), each(1..=15))
+  verdict = session.follow_hints()
+  expect verdict.starts_with("Solved!") and not verdict.contains("fetched")
+}
+
+type Blunder =
+  | roll(road: u8)
+  | height(junction: u8, metres: u8)
+  | tilt(scenery: u8, metres: u8)
+  | accuse(road: u8)
+  | hint
+
+test "following the hints solves a case, whatever was done before" (
+  level: Level,
+  case: Number,
+  blunders: List<Blunder>,
+) {
+  set_time_limit(120s)
+  var session = Session(level, case)
+  map = session.game.case.map
+  for blunder in blunders {
+    _ = session.type_line(match blunder {
+      :roll(road) => "roll {words.road(map.roads[road % map.roads.size])}"
+      :height(junction, metres) => "{words.junction(junction % map.junction_count)} {metres}"
+      :tilt(scenery, metres) => "{words.scenery(scenery % map.scenery_count)} {Int(metres) % 9 - 4}"
+      :accuse(road) => "accuse {words.road(map.roads[road % map.roads.size])}"
+      :hint => "hint"
+    })
+  }
+
+  expect session.follow_hints().starts_with("Solved!")
+}

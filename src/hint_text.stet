@@ -1,0 +1,123 @@
+// Puts each kind of hint into words.
+import ./drawing
+import ./equations { Finding }
+import ./land { Land, Road, Roll }
+import ./ledger
+import ./notebook { Notebook }
+import ./sheet { Sheet }
+import ./tutor { Hint }
+import ./walks { Clue, Leg }
+import ./words { junction, listed, paragraph, scenery, signed }
+
+pub fn describe(hint: Hint, sheet: Sheet, balls_left: Size) -> Text {
+  match hint {
+    :trace(clue) => "{drawing.draw(sheet, traced: clue.stops)}\n\n{paragraph(trace(clue))}"
+    :work_out(clue, finding, before, after) => {
+      reasoning = work_out(clue, finding, before, after)
+      "{ledger.describe(sheet.map, clue.stops)}\n{paragraph(reasoning)}"
+    }
+    :read_ball(roll, before, after) => paragraph("{read_ball(roll)} {news(before, after)}")
+    :roll(road, needed, known) => paragraph(advise_roll(road, known, needed > balls_left))
+    :fix_note(index, tilt) =>
+      paragraph("Your note is wrong: the tilt of the {scenery(index)} is {signed(tilt)}.")
+    :climb(leg, answer) => paragraph(climb(leg, answer))
+    :fix_road(road, answer) => paragraph(fix_road(road, answer))
+    :hand_in => "Everything adds up. Type check."
+  }
+}
+
+fn trace(clue: Clue) -> Text {
+  walk = words.walk(clue.stops)
+  idea = if clue.is_loop() {
+    "Follow the loop {walk}, which has to end at the height where it began."
+  } else {
+    "Follow {walk}, which has to rise by the difference between its two posts."
+  }
+
+  "{idea} Type walk {walk} to add it up, or hint to be told what it reveals."
+}
+
+fn work_out(clue: Clue, finding: Finding, before: Notebook, after: Notebook) -> Text {
+  var sentences = List<Text>()
+  facts = facts_used(clue, before)
+  if not facts.is_empty() { sentences.push("You already know that {listed(facts)}.") }
+  if finding is :apart(upper, lower, gap) { sentences.push("That means {tie(upper, lower, gap)}.") }
+
+  sentences.push(news(before, after))
+  sentences.join(" ")
+}
+
+// What has to be put into the clue's equation to bring it down to one or two tilts.
+fn facts_used(clue: Clue, known: Notebook) -> List<Text> {
+  var facts = List<Text>()
+  for index, weight in clue.equation.weights {
+    if weight == 0 { continue }
+    first = known.first_tied_to(index)
+    if known.ranges[index].is_settled() {
+      facts.push(range_of(index, known))
+    } else if first != index {
+      facts.push(tie(index, first, known.ranges[index].low - known.ranges[first].low))
+    }
+  }
+
+  facts
+}
+
+fn tie(upper: Size, lower: Size, gap: Int) -> Text {
+  offset = if gap == 0 { "" } else { " {if gap > 0 { "+" } else { "-" }} {gap.abs()}" }
+  "{scenery(upper)} = {scenery(lower)}{offset}"
+}
+
+fn range_of(index: Size, known: Notebook) -> Text {
+  range = known.ranges[index]
+  if range.is_settled() { return "{scenery(index)} = {signed(range.low)}" }
+  "{scenery(index)} is from {signed(range.low)} to {signed(range.high)}"
+}
+
+// The ranges that a step has narrowed.
+fn news(before: Notebook, after: Notebook) -> Text {
+  var narrowed = List<Text>()
+  for index, now in after.ranges {
+    was = before.ranges[index]
+    if (now.low, now.high) != (was.low, was.high) { narrowed.push(range_of(index, after)) }
+  }
+
+  if narrowed.is_empty() { return "Settle either, and you have both." }
+  "With all that's known so far, {listed(narrowed)}."
+}
+
+fn read_ball(roll: Roll) -> Text {
+  road = roll.road
+  comparison = match roll.slope {
+    :falls => "more than"
+    :level => "exactly"
+    :climbs => "less than"
+  }
+
+  "{words.road(road)} looks {signed(road.looks)}, and the ball {words.roll(roll)}. "
+    + "So the tilt of the {scenery(road.scenery)} is {comparison} {signed(road.looks)}."
+}
+
+fn advise_roll(road: Road, known: Notebook, is_short_of_balls: Bool) -> Text {
+  warning = if is_short_of_balls { " You may have to fetch a ball before you're done." } else { "" }
+  "No loop adds anything simple now, so it's time for a ball. So far, {range_of(road.scenery, known)}. Type roll "
+    + "{words.road(road)} to learn whether it's above, at or below {signed(road.looks)}.{warning}"
+}
+
+fn climb(leg: Leg, answer: Land) -> Text {
+  (from, to) = (answer.heights[leg.from], answer.heights[leg.to])
+  "{junction(leg.from)} is {from}. The road from there to {junction(leg.to)} truly rises "
+    + "{ledger.true_rise(leg)}, and {scenery(leg.scenery)} = {signed(answer.tilts[leg.scenery])}, "
+    + "which makes {signed(to - from)}. So {junction(leg.to)} is {to}."
+}
+
+fn fix_road(road: Road, answer: Land) -> Text {
+  verdict = if road.is_deceptive(answer.heights) {
+    "It's deceptive, so type accuse"
+  } else {
+    "No ball seems to roll uphill there, so type pardon"
+  }
+
+  "{words.road(road)} looks {signed(road.looks)}, and truly rises "
+    + "{signed(road.true_rise(answer.heights))}. {verdict} {words.road(road)}."
+}
