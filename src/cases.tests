@@ -23,11 +23,11 @@ fn model_heights(map: RoadMap, tilts: [Int]) -> List<Int>? {
   }
 }
 
-fn possible_heights(map: RoadMap) -> List<List<Int>> {
-  var possible = List<List<Int>>()
+fn possible_lands(map: RoadMap) -> List<Land> {
+  var possible = List<Land>()
   for code in 0..9.pow(map.scenery_count) {
     tilts = List.filled_by(map.scenery_count, place => code / 9.pow(place) % 9 - 4)
-    if model_heights(map, tilts) is some(heights) { possible.push(heights) }
+    if model_heights(map, tilts) is some(heights) { possible.push(Land { heights, tilts }) }
   }
 
   possible
@@ -42,13 +42,22 @@ fn can_tell_apart(possible: [List<Int>], roads: [Road], balls: Int) -> Bool {
 }
 
 fn expect_fair(case: Case) {
-  possible = possible_heights(case.map)
+  possible = possible_lands(case.map).map(land => land.heights)
   expect possible.has(case.land.heights)
   expect can_tell_apart(possible, case.map.roads, case.level.balls)
 }
 
 test "the balls settle every junction, whichever possible land is the true one" {
   expect_fair(Case(each(Level.all), each(1..=10)))
+}
+
+test "every land that the map allows is settled by the plan, and not just the true one" {
+  case = Case(each(Level.all), each(11..=13))
+  lands = possible_lands(case.map)
+  expect lands.size > 1
+  for land in lands {
+    expect offer(case.level, case.number, land, case.map)?.land == land
+  }
 }
 
 test "a case is the same each time, and differs from the next" {
