@@ -230,3 +230,20 @@ test "following the hints solves a case, whatever was done before" (
 
   expect session.follow_hints().starts_with("Solved!")
 }
+
+const vocabulary: List<Text> = [
+  "roll", "walk", "accuse", "pardon", "fetch", "hint", "check", "reveal", "pines", "dunes", "a",
+  "b", "z", "ab", "bc", "be", "-", "?", "-4", "0", "99", "é", "",
+]
+
+test "any jumble of the game's words is obeyed, or else changes nothing" (
+  lines: List<(u8, u8, u8)>,
+) {
+  var session = valley_session()
+  for (first, second, third) in lines {
+    line = [first, second, third].map(pick => vocabulary[pick % vocabulary.size]).join(" ")
+    before = copy session
+    _ = session.type_line(line)
+    _ = commands.parse(line, valley_map()) catch _ { expect session == before }
+  }
+}

@@ -14,3 +14,19 @@ for level in stroll ramble hike trek; do
   seq 100 | sed "s/^/new $level /" | "$PROGRAM" > out
   grep -q "Case: $level 100" out
 done
+
+# A walk of a million roads is added up like any other.
+{ printf 'walk '; yes AB | head -n 500000 | tr -d '\n'; echo A; } | "$PROGRAM" --case 1 > out
+grep -q 'The tilts cancel out' out
+
+# This is the game in README.md.
+"$PROGRAM" --case 1 > out <<'LINES'
+walk BCFEB
+roll BC
+roll AB
+A 69 C 69 D 69 E 70 F 72
+accuse BC
+check
+LINES
+grep -q 'so pines - walls = +3' out
+grep -q 'Solved! The tilts are pines 0 and walls -3' out
