@@ -18,3 +18,18 @@
 5. A hint is true, uses only what I can see, and following the hints always finishes the case.
 6. My answer is accepted exactly when every height is right and I've named just the deceptive roads.
 7. A mistyped line costs me nothing.
+
+## Other rules that a player would notice
+- A level and a case number always give the same case. Nothing is saved between runs.
+- From stroll to trek, a case has 6, 9, 12 or 16 junctions, 2 to 5 sceneries and at least 1 to 4
+  deceptive roads. The two larger levels have two posts. Trek gives three balls, and the others two.
+- The hints' method needs every ball in the worst case. On some treks, more algebra saves one or two.
+- Rolling on the same road again is free.
+- A player with no balls left can `fetch` one, so a wasted ball never makes a case unsolvable.
+- `check` says whether the heights or the roads are wrong, but not which ones. With a blank junction
+  it judges nothing.
+- Hints, fetched balls and wrong answers are counted, and reported when the case is solved.
+- Tilts that the player notes aren't part of the answer. Hints skip one that's right and deducible.
+- A posted height can't be overwritten. Other heights are entered from 0 to 99.
+- After `reveal` or a right answer, the case can be looked at but not played. `new` starts another at
+  once, even in the middle of a case.
