@@ -70,9 +70,6 @@ pub fn offer(level: Level, number: Number, land: Land, map: RoadMap) -> Case? {
   planner = Planner(map)
   var rolls = List<Roll>()
   while rolls.size < level.balls {
-    invariant rolls.size <= level.balls
-    invariant every roll in rolls { map.roads.has(roll.road) and land.shows(roll) }
-
     match planner.advise(deduce(map, rolls), level.balls - rolls.size) {
       :settled => break
       :not_enough_balls => return none

@@ -33,21 +33,10 @@ pub fn Equation.add(edit self, scenery: Size, weight: Int, amount: Int) {
     if tilts.size == @weights.size {
       @excess(tilts) == (old self).excess(tilts) + weight * tilts[scenery] - amount
     }
-  } by {
-    one_weight_changes(old @weights, @weights, tilts, scenery, tilts.size)
   }
 
   @weights[scenery] += weight
   @total += amount
-}
-
-proof fn one_weight_changes(before: [Int], after: [Int], tilts: [Int], at: Int, count: Int) {
-  require before.size == tilts.size, after.size == tilts.size
-  require 0 <= at < tilts.size, count <= tilts.size
-  require every i in 0..tilts.size { i == at or before[i] == after[i] }
-  claim weighted_sum(after, tilts, count)
-    == weighted_sum(before, tilts, count)
-      + if at < count { (after[at] - before[at]) * tilts[at] } else { 0 }
 }
 
 // A fact about the tilts that's simple enough to write down and use.

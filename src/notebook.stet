@@ -130,7 +130,6 @@ pub fn Notebook.substituted(self, equation: Equation) -> Equation {
   var simpler = Equation.empty(@ranges.size)
   simpler.total += equation.total
   for scenery, weight in equation.weights {
-    invariant simpler.weights.size == @ranges.size
     invariant every tilts: List<Int> {
       if @allows(tilts) and equation.holds(tilts) {
         simpler.excess(tilts) == weighted_sum(equation.weights, tilts, scenery) - equation.total

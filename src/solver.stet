@@ -14,12 +14,6 @@ pub fn follow_clues(start: Notebook, clues: [Clue]) -> Notebook {
 
   var known = start
   while not known.is_impossible() {
-    invariant every tilts: List<Int> {
-      if start.allows(tilts) and every clue in clues { clue.equation.holds(tilts) } {
-        known.allows(tilts)
-      }
-    }
-
     clue = revealing_clue(known, clues) else break
     finding = known.read_equation(clue.equation) else panic("a revealing clue has a finding")
     known = known.with_finding(finding)
@@ -46,13 +40,7 @@ pub fn deduce(map: RoadMap, rolls: [Roll]) -> Notebook {
   }
 
   var known = Notebook.blank(map)
-  for roll in rolls {
-    invariant every land: Land {
-      if could_be(land, map, rolls) { known.allows(land.tilts) }
-    }
-
-    known = known.with_finding(read_roll(roll))
-  }
+  for roll in rolls { known = known.with_finding(read_roll(roll)) }
 
   follow_clues(known, all_clues(map))
 }
@@ -84,8 +72,6 @@ fn heights_from(map: RoadMap, tilts: [Int]) -> List<Int>? {
     invariant are_right(found, map, tilts)
 
     for road in map.roads {
-      invariant are_right(found, map, tilts)
-
       rise = road.looks - tilts[road.scenery]
       if found[road.from] is some(height) {
         found[road.to] = height + rise

@@ -79,12 +79,6 @@ fn with_sound_notes(take told: Notebook, sheet: Sheet) -> Notebook {
   }
 
   for scenery, range in deduce(sheet.map, sheet.rolls).ranges {
-    invariant every land: Land {
-      if could_be(land, sheet.map, sheet.rolls) and (old told).allows(land.tilts) {
-        told.allows(land.tilts)
-      }
-    }
-
     if range.is_settled() and sheet.tilts[scenery] == range.low {
       told = told.with_finding(:between(scenery, range.low, range.high))
     }

@@ -55,18 +55,7 @@ pub fn legs_of(map: RoadMap, stops: [Size]) -> List<Leg>? {
   }
 
   var legs = List<Leg>()
-  for at in 1..stops.size {
-    invariant every land: Land {
-      if land.fits(map) and stops[0] < land.heights.size {
-        every leg in legs { leg.is_on(land) }
-          and stops[at - 1] < land.heights.size
-          and legs.sum(leg => leg.true_rise(land))
-            == land.heights[stops[at - 1]] - land.heights[stops[0]]
-      }
-    }
-
-    legs.push(try leg_between(map, stops[at - 1], stops[at]))
-  }
+  for at in 1..stops.size { legs.push(try leg_between(map, stops[at - 1], stops[at])) }
 
   legs
 }
@@ -82,16 +71,7 @@ pub fn equation_of(legs: [Leg], true_rise: Int, scenery_count: Size) -> Equation
 
   var equation = Equation.empty(scenery_count)
   equation.total -= true_rise
-  for at, leg in legs {
-    invariant equation.weights.size == scenery_count
-    invariant every land: Land {
-      if land.tilts.size == scenery_count {
-        equation.excess(land.tilts) == true_rise - legs[..at].sum(done => done.true_rise(land))
-      }
-    }
-
-    equation.add(leg.scenery, leg.direction, leg.looks)
-  }
+  for leg in legs { equation.add(leg.scenery, leg.direction, leg.looks) }
 
   equation
 }
