@@ -72,6 +72,36 @@ test "balls run out, a road is paid for once, and a ball can be fetched" {
   expect session.type_line("roll DE") == "The ball rolls from D down to E. Balls left: 0."
 }
 
+// The expected words are worked out from the true heights alone.
+test "a ball is truthfully told of and drawn, however its road looks and whichever way it slopes" {
+  var kinds_of_road = Set<(Int, Int)>()
+  for fresh in Level.all.flat_map(level => [Session(level, 2), Session(level, 12)]) {
+    level = fresh.game.case.level
+    heights = fresh.game.case.land.heights
+    for road in fresh.game.case.map.roads {
+      (from, to) = (words.junction(road.from), words.junction(road.to))
+      rise = heights[road.to] - heights[road.from]
+      (upper, lower) = if rise > 0 { (to, from) } else { (from, to) }
+      (motion, note) = if rise == 0 {
+        ("stays put between {from} and {to}", copy "ball still")
+      } else {
+        ("rolls from {upper} down to {lower}", "ball to {lower}")
+      }
+
+      wonder = if road.looks * rise < 0 { " You would swear that it rolled uphill!" } else { "" }
+      var session = copy fresh
+      expect session.type_line("roll {to}{from}")
+        == "The ball {motion}.{wonder} Balls left: {level.balls - 1}."
+      map = session.type_line("map")
+      expect map.contains(note) and map.count("ball ") == 1
+      kinds_of_road.add((road.looks.sign(), rise.sign()))
+    }
+  }
+
+  // The roads looked to fall, to be level and to climb, and each of those truly did all three.
+  expect kinds_of_road.size == 9
+}
+
 test "heights and tilts are written several at a time, and rubbed out" {
   var session = valley_session()
   expect session.type_line("B=19, c 20 pines +3 walls -1").contains("(B 19)")
