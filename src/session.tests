@@ -1,3 +1,4 @@
+import ./fact_check
 import ./samples { valley, valley_map }
 
 fn valley_session() -> Session {
@@ -185,8 +186,8 @@ test "hints talk a player through the valley" {
 // Does what the hints say, going only by their words, and returns the answer to the final check.
 fn Session.follow_hints(edit self) -> Text {
   for _ in 0..100 {
-    hint = @type_line("hint")
-    expect_tilts_are_true(hint, @game.case)
+    :say(hint) = @answer("hint", 77) else panic("a hint doesn't end the game")
+    fact_check.expect_true(hint, @game.case)
     said = hint.replace(".", "").words().map(word => copy word)
     match said {
       [.., "Type", "check"] => return @type_line("check")
@@ -201,30 +202,6 @@ fn Session.follow_hints(edit self) -> Text {
   }
 
   panic("the hints go round in circles")
-}
-
-// Checks each statement such as "pines is from 0 to +4" or "pines = walls + 4" against the truth.
-// The sum that a hint opens with is left out, since the ledger has its own tests.
-fn expect_tilts_are_true(hint: Str, case: Case) {
-  prose = hint.split_text("truly").list().last() else ""
-  (_, after_sum) = prose.cut('.')
-  said = (after_sum else "").replace(".", "").replace(",", "").words().map(word => copy word)
-  for at, word in said {
-    tilt = tilt_named(word, case) else continue
-    match said[at + 1..] {
-      ["is", "from", low, "to", high, ..] => expect number(low) <= tilt <= number(high)
-      ["=", other, sign, gap, ..] if sign == "+" or sign == "-" =>
-        expect tilt_named(other, case) == tilt - number(sign + gap)
-      ["=", other, ..] => expect tilt == (tilt_named(other, case) else number(other))
-      else => {}
-    }
-  }
-}
-
-fn tilt_named(word: Str, case: Case) -> Int? { case.land.tilts[try words.scenery_names.find(word)] }
-
-fn number(word: Str) -> Int {
-  word.to_int() else panic("a hint has a word in place of a number")
 }
 
 test "following the hints solves a case with the balls that were given" {
