@@ -183,8 +183,28 @@ test "hints talk a player through the valley" {
     == "AB looks +2, and truly rises -1. It's deceptive, so type accuse AB."
 }
 
+const fetch_warning = "You may have to fetch a ball before you're done."
+
+test "a hint warns of a fetch just when the balls in hand may not be enough" {
+  // The valley takes two balls, and one on BE or EF tells nothing.
+  (lines, is_warned) = each(
+    ("", false),
+    ("roll ab", false),
+    ("roll be", true),
+    ("roll be; roll ef", true),
+    ("roll be; roll ab", true),
+    ("roll be; roll ab; fetch", false),
+  )
+
+  var session = valley_session()
+  for line in lines.split(';') { _ = session.type_line(line) }
+  hints = List.filled_by(4, _ => session.type_line("hint"))
+  expect hints[3].contains("Type roll ") and hints[3].ends_with(fetch_warning) == is_warned
+}
+
 // Does what the hints say, going only by their words, and returns the answer to the final check.
 fn Session.follow_hints(edit self) -> Text {
+  var has_enough_balls = false
   for _ in 0..100 {
     :say(hint) = @answer("hint", 77) else panic("a hint doesn't end the game")
     fact_check.expect_true(hint, @game.case)
@@ -195,8 +215,12 @@ fn Session.follow_hints(edit self) -> Text {
       [.., "So", junction, "is", height] => _ = @type_line("{junction} {height}")
       ["Your", "note", .., scenery, "is", tilt] => _ = @type_line("{scenery} {tilt}")
       else => if said.find("roll") is some(at) {
-        if @game.balls_left() == 0 { _ = @type_line("fetch") }
-        _ = @type_line("roll {said[at + 1]}")
+        // Once a roll has been advised with no warning, no ball ever has to be fetched.
+        is_warned = hint.replace("\n", " ").ends_with(fetch_warning)
+        if has_enough_balls { expect not is_warned }
+        has_enough_balls = not is_warned
+        if is_warned and @game.balls_left() == 0 { _ = @type_line("fetch") }
+        expect @type_line("roll {said[at + 1]}").starts_with("The ball")
       }
     }
   }
