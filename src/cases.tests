@@ -70,3 +70,40 @@ test "the valley is offered, but not without a post" {
   expect offer(:stroll, 1, valley(), valley_map()) is not none
   expect offer(:stroll, 1, valley(), valley_map(posted: [])) is none
 }
+
+// Players pass case numbers on, so a change that fails one of these two tests breaks a promise.
+test "case 12 of each level is the one that it has always been" {
+  expect Case(:stroll, 12).land == Land { heights: [49, 49, 48, 51, 50, 49], tilts: [-2, 1] }
+  expect Case(:ramble, 12).land
+    == Land { heights: [51, 49, 49, 49, 49, 46, 52, 51, 49], tilts: [-4, 1, 0] }
+  expect Case(:hike, 12).land
+    == Land { heights: [52, 49, 46, 46, 50, 49, 46, 43, 53, 52, 49, 46], tilts: [0, -1, 4, 3] }
+  expect Case(:trek, 12).land == Land {
+    heights: [38, 41, 43, 43, 36, 38, 40, 43, 38, 35, 38, 40, 40, 37, 37, 39],
+    tilts: [3, 2, -3, 0, -4],
+  }
+}
+
+test "the first cases of each level and some far ones are unchanged, to the last road and post" {
+  (level, checksum) = each(
+    (Level.stroll, 271_184_036),
+    (Level.ramble, 697_033_408),
+    (Level.hike, 229_417_854),
+    (Level.trek, 949_608_935),
+  )
+  expect checksum_of(level) == checksum
+}
+
+fn checksum_of(level: Level) -> Int {
+  var sum = 0
+  for number in List.filled_by(12, at => at + 1) + [99_999, Int.max_value()] {
+    case = Case(level, number)
+    roads = case.map.roads.flat_map(road => [road.from, road.to, road.scenery, road.looks])
+    posts = case.map.posts.flat_map(post => [post.junction, post.height])
+    for value in case.land.heights + case.land.tilts + roads + posts {
+      sum = (sum * 131 + value).floor_mod(1_000_000_007)
+    }
+  }
+
+  sum
+}
