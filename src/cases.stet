@@ -32,6 +32,11 @@ pub type Case {
 
 // Makes up countrysides until one is worth playing and fair.
 pub fn Case.new(level: Level, number: Number) -> Case {
+  claim result.level == level and result.number == number
+
+  // From stroll to trek, there are at least 1 to 4 deceptive roads.
+  claim result.map.roads.count(road => road.is_deceptive(result.land.heights)) >= Int(level) + 1
+
   shape = Shape {
     columns: level.columns,
     rows: level.rows,

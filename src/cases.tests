@@ -60,6 +60,24 @@ test "every land that the map allows is settled by the plan, and not just the tr
   }
 }
 
+test "each level has the size, the posts, the balls and the deceptive roads that it promises" {
+  (level, junctions, sceneries, posts, balls, fewest_deceptive) = each(
+    (Level.stroll, 6, 2, 1, 2, 1),
+    (Level.ramble, 9, 3, 1, 2, 2),
+    (Level.hike, 12, 4, 2, 2, 3),
+    (Level.trek, 16, 5, 2, 3, 4),
+  )
+
+  case = Case(level, each(14..=19))
+  (heights, map) = (case.land.heights, case.map)
+  expect heights.size == junctions and level.balls == balls
+  expect Set.of(map.roads.map(road => road.scenery)).size == sceneries
+  expect Set.of(map.posts.map(post => post.junction)).size == posts
+  expect map.roads.count(road => road.looks * (heights[road.to] - heights[road.from]) < 0)
+    >= fewest_deceptive
+  expect Planner(map).advise(deduce(map, []), balls - 1) == :not_enough_balls
+}
+
 test "a case is the same each time, and differs from the next" {
   level = each(Level.all)
   expect Case(level, 7).map == Case(level, 7).map
