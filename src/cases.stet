@@ -1,6 +1,6 @@
 // The cases that are offered to the player. Each is known by its level and its number.
 import random
-import ./land { Land, RoadMap, Roll }
+import ./land { Land, RoadMap, Roll, max_height }
 import ./planner { Planner }
 import ./solver { could_be, deduce, solve }
 import ./terrain { Shape }
@@ -23,6 +23,8 @@ pub type Case {
   settling_rolls: List<Roll>,
 }
   claim @land.fits(@map)
+  // Every true height is one that the player can enter.
+  claim every height in @land.heights { 0 <= height <= 99 }
   // The player has the balls for these rolls, and no other land agrees with them and the map.
   claim @settling_rolls.size <= @level.balls
   claim every roll in @settling_rolls { @map.roads.has(roll.road) and @land.shows(roll) }
@@ -68,9 +70,12 @@ fn is_worth_playing(level: Level, land: Land, map: RoadMap) -> Bool {
     and needed == level.balls
 }
 
-// Returns none unless there's a sure plan for the level's balls, and playing it settles the case.
+// Returns none unless the heights can be entered, there's a sure plan for the level's balls, and
+// playing it settles the case.
 pub fn offer(level: Level, number: Number, land: Land, map: RoadMap) -> Case? {
   proved require land.fits(map)
+
+  if not land.heights.all(height => 0 <= height <= max_height) { return none }
 
   planner = Planner(map)
   var rolls = List<Roll>()

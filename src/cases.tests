@@ -89,6 +89,14 @@ test "the valley is offered, but not without a post" {
   expect offer(:stroll, 1, valley(), valley_map(posted: [])) is none
 }
 
+test "the valley is offered only while all its heights are from 0 to 99" {
+  // Its heights are from 19 to 22.
+  (lift, is_offered) = each((-20, false), (-19, true), (77, true), (78, false))
+  lifted = Land { ..valley(), heights: valley().heights.map(height => height + lift) }
+  map = RoadMap { ..valley_map(), posts: [land.Post { junction: 0, height: 20 + lift }] }
+  expect (offer(:stroll, 1, lifted, map) is not none) == is_offered
+}
+
 // Players pass case numbers on, so a change that fails one of these two tests breaks a promise.
 test "case 12 of each level is the one that it has always been" {
   expect Case(:stroll, 12).land == Land { heights: [49, 49, 48, 51, 50, 49], tilts: [-2, 1] }

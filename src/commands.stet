@@ -1,11 +1,8 @@
 // Reads what the player types. A command that comes out of here names only things on the map.
 import ./cases { Level, Number }
-import ./land { Road, RoadMap, max_tilt }
+import ./land { Road, RoadMap, max_height, max_tilt }
 import ./sheet { Entry }
 import ./words
-
-// Every case's heights are well inside this, which is as much as fits in a junction on the map.
-const max_height = 99
 
 pub type Command =
   | map

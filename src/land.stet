@@ -3,6 +3,9 @@
 // No scenery tilts the eye by more than this many metres a road. The player is told so.
 pub const max_tilt = 4
 
+// Heights are entered from 0 to this, which is as much as fits in a junction on the map.
+pub const max_height = 99
+
 // The hidden truth: a height for each junction, and a tilt for each scenery.
 pub data Land { heights: List<Int>, tilts: List<Int> }
 

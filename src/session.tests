@@ -37,6 +37,7 @@ test "a mistyped line is explained, and changes nothing" {
     ("b 19 c", "Give each junction or scenery a number"),
     ("pines", "Give each junction or scenery a number"),
     ("b 19 c 100", "A height is a whole number from 0 to 99"),
+    ("b -1", "A height is a whole number from 0 to 99"),
     ("b 1.5", "A height is a whole number"),
     ("b 99999999999999999999", "A height is a whole number"),
     ("b 19 a 21", "A is posted as 20"),
@@ -109,6 +110,18 @@ test "heights and tilts are written several at a time, and rubbed out" {
   _ = session.type_line("c ? walls ?")
   expect session.game.sheet.heights == [20, 19, none, none, none, none]
   expect session.game.sheet.tilts == [3, none]
+}
+
+test "every height from 0 to 99 can be entered at every junction that isn't posted" {
+  // This map has the junctions H and M, whose letters are also commands.
+  var session = Session(:trek, 12)
+  for junction in session.game.sheet.blank_junctions() {
+    name = words.junction(junction)
+    for height in 0..=99 {
+      expect session.type_line("{name} {height}").contains("({name} {"{height}".pad_start(2)})")
+      expect session.game.sheet.heights[junction] == height
+    }
+  }
 }
 
 test "a road is accused once, from either end, until it's pardoned" {
