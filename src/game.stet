@@ -17,23 +17,40 @@ pub type Game {
   claim every roll in @sheet.rolls { @case.land.shows(roll) }
   claim @tutor.told.allows(@case.land.tilts)
   claim @sheet.rolls.size <= @case.level.balls + @balls_fetched
+  // Each count changes only in the method that it counts, and each of those says by how much.
+  claim every method except [hint] { @hints_taken == old @hints_taken }
+  claim every method except [fetch_ball] { @balls_fetched == old @balls_fetched }
+  claim every method except [check] { @wrong_answers == old @wrong_answers }
+  claim every method except [roll] { @sheet.rolls == old @sheet.rolls }
+  claim every method { @case == old @case }
 
 pub type Status = open | solved | given_up
 pub type Refusal = no_balls_left | balls_in_hand | case_closed
 pub type Verdict = unfinished | wrong_heights | wrong_roads | right
 
 pub fn Game.new(case: Case) -> Game {
+  claim result.case == case and result.status == :open and result.sheet.rolls.is_empty()
+  claim result.hints_taken == 0 and result.balls_fetched == 0 and result.wrong_answers == 0
+
   sheet = Sheet(case.map)
   Game { case, sheet, tutor: Tutor(sheet) }
 }
 
-pub fn Game.balls_left(self) -> Size { @case.level.balls + @balls_fetched - @sheet.rolls.size }
+pub fn Game.balls_left(self) -> Size {
+  claim result + @sheet.rolls.size == @case.level.balls + @balls_fetched
+
+  @case.level.balls + @balls_fetched - @sheet.rolls.size
+}
 
 // A road that has had a ball already gives the same answer for free.
 pub fn Game.roll(edit self, road: Road) -> Roll {
   require @case.map.roads.has(road)
   claim fails == ((old self).balls_left() == 0 and (old @sheet).roll_on(road) is none)
   claim if fails { self == old self } else { result.road == road and @case.land.shows(result) }
+  claim if succeeds {
+    was_rolled = (old @sheet.rolls).any(roll => roll.road == road)
+    @sheet.rolls == if was_rolled { old @sheet.rolls } else { old @sheet.rolls + [result] }
+  }
 
   if @sheet.roll_on(road) is some(earlier) { return earlier }
   if @balls_left() == 0 { fail Refusal.no_balls_left }
@@ -44,6 +61,9 @@ pub fn Game.roll(edit self, road: Road) -> Roll {
 
 // This is the way out for a player who has wasted a ball. It's counted against them.
 pub fn Game.fetch_ball(edit self) {
+  claim fails == ((old self).balls_left() > 0)
+  claim if fails { self == old self } else { @balls_fetched == old @balls_fetched + 1 }
+
   if @balls_left() > 0 { fail Refusal.balls_in_hand }
   @balls_fetched += 1
 }
@@ -54,6 +74,7 @@ pub fn Game.write(edit self, entries: [Entry]) {
 
 pub fn Game.hint(edit self) -> Hint {
   claim if result is :climb(_, answer) | :fix_road(_, answer) { answer == @case.land }
+  claim @hints_taken == old @hints_taken + 1
 
   @hints_taken += 1
   @tutor.hint(@sheet, @case.level.balls)
@@ -64,6 +85,8 @@ pub fn Game.check(edit self) -> Verdict {
   claim (result is :right) == is_right(@sheet, @case.land)
   claim @status == if result is :right { :solved } else { old @status }
   claim @sheet == old @sheet and @case == old @case
+  claim (result is :unfinished) == @sheet.heights.has(none)
+  claim @wrong_answers == old @wrong_answers + if result is :right | :unfinished { 0 } else { 1 }
 
   verdict = judge(@sheet, @case.land.heights)
   match verdict {

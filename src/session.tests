@@ -142,8 +142,12 @@ test "the right heights and roads solve the case, and close it" {
   expect session.type_line("check")
     == "Solved! The tilts are pines +3 and walls -1, and balls seem to roll uphill on AB. "
       + "A flawless survey. Type new for another case, or new ramble for a harder one."
-  for line in ["b 1", "roll ab", "fetch", "pardon ab", "check", "reveal"] {
+  for line in ["b 1", "roll ab", "fetch", "hint", "pardon ab", "check", "reveal"] {
     expect session.type_line(line).starts_with("This case is closed.")
+  }
+
+  for line in ["map", "walk abeda", "help", "rules"] {
+    expect not session.type_line(line).starts_with("This case is closed.")
   }
 }
 
@@ -157,6 +161,32 @@ test "a wrong height, a missed road and an honest road accused are each refused,
   expect session.type_line("check").starts_with("Every height is right! But")
   _ = session.type_line("pardon ad")
   expect session.type_line("check").contains("It took 3 wrong answers.")
+}
+
+test "hints, fetched balls and wrong answers are each reported, and nothing else is" {
+  (lines, record) = each(
+    ("roll ab; roll bc; roll de; walk abeda; check; pines 1; dance; rules", "A flawless survey."),
+    ("hint", "It took 1 hint."),
+    ("hint; hint; hint", "It took 3 hints."),
+    ("fetch; roll ab; roll bc; fetch; fetch", "It took 1 fetched ball."),
+    (
+      "roll ab; roll bc; fetch; roll de; fetch; hint; {valley_heights}; check",
+      "It took 1 hint, 2 fetched balls and 1 wrong answer.",
+    ),
+  )
+
+  var session = valley_session()
+  for line in "{lines}; {valley_heights}; accuse ab".split(';') { _ = session.type_line(line) }
+  expect session.type_line("check").contains("uphill on AB. {record} Type new")
+}
+
+test "a new case starts with a clean record" {
+  var session = valley_session()
+  for line in ["hint", "roll ab", "roll bc", "fetch", valley_heights, "check", "new 3"] {
+    _ = session.type_line(line)
+  }
+
+  expect session == Session(:stroll, 3)
 }
 
 test "giving up shows the answer, which can't then be handed in" {
