@@ -21,7 +21,11 @@ pub fn Session.greeting(self) -> Text { "{manual.welcome}\n\n{@overview()}" }
 
 // `fresh_number` is the case to start if the player asks for a new one and doesn't say which.
 pub fn Session.answer(edit self, line: [u8], fresh_number: Number) -> Reply {
-  // A line that can't be understood changes nothing.
+  // A line that can't be understood changes nothing, and doesn't end the game.
+  claim if commands.parse(line, old @game.sheet.map) fails {
+    identical(self, old self) and result is :say(_)
+  }
+
   command = commands.parse(line, @game.sheet.map) catch mistake {
     return :say(paragraph(mistake.message))
   }
@@ -30,6 +34,15 @@ pub fn Session.answer(edit self, line: [u8], fresh_number: Number) -> Reply {
 }
 
 fn Session.obey(edit self, command: Command, fresh_number: Number) -> Reply {
+  // A command that's refused costs nothing, and nor does one that only looks at the case.
+  claim if fails or command is :map | :help | :rules | :walk(_) { identical(self, old self) }
+
+  // Short of a new case, a ball is only ever spent by a roll, and a closed case never changes.
+  claim if command is not :roll(_) | :new_case(_, _) { @game.sheet.rolls == old @game.sheet.rolls }
+  claim if old @game.status is not :open and command is not :new_case(_, _) {
+    identical(self, old self)
+  }
+
   if @game.status is not :open and needs_open_case(command) { fail Refusal.case_closed }
 
   :say(match command {
