@@ -1,8 +1,9 @@
 // The cases that are offered to the player. Each is known by its level and its number.
 import random
+import ./fairness { could_be, is_sure }
 import ./land { Land, RoadMap, Roll, max_height }
 import ./planner { Planner }
-import ./solver { could_be, deduce, solve }
+import ./solver { deduce, solve, tilts_settle_heights }
 import ./terrain { Shape }
 
 pub table Level | columns: Size | rows: Size | roads: Size | sceneries: Size | posts: Size
@@ -25,7 +26,11 @@ pub type Case {
   claim @land.fits(@map)
   // Every true height is one that the player can enter.
   claim every height in @land.heights { 0 <= height <= 99 }
-  // The player has the balls for these rolls, and no other land agrees with them and the map.
+  // The player never has to guess: the balls can be rolled so as to leave only one possible land,
+  // whatever they show.
+  claim is_sure(@map, [], @level.balls)
+  claim tilts_settle_heights(@map)
+  // These are the rolls that the plan makes on the true land. No other land agrees with them.
   claim @settling_rolls.size <= @level.balls
   claim every roll in @settling_rolls { @map.roads.has(roll.road) and @land.shows(roll) }
   claim every other: Land {
@@ -66,7 +71,7 @@ fn is_worth_playing(level: Level, land: Land, map: RoadMap) -> Bool {
   open_groups =
     Set.of(known.ranges.filter(range => not range.is_settled()).map(range => range.group))
   open_groups.size <= level.balls - 1
-    and Planner(map).advise(known, level.balls) is :roll(_, needed)
+    and Planner(map).advise(known, proof_only([]), level.balls) is :roll(_, needed)
     and needed == level.balls
 }
 
@@ -80,7 +85,11 @@ pub fn offer(level: Level, number: Number, land: Land, map: RoadMap) -> Case? {
   planner = Planner(map)
   var rolls = List<Roll>()
   while rolls.size < level.balls {
-    match planner.advise(deduce(map, rolls), level.balls - rolls.size) {
+    invariant if not rolls.is_empty() and tilts_settle_heights(map) {
+      is_sure(map, [], level.balls)
+    }
+
+    match planner.advise(deduce(map, rolls), proof_only(rolls), level.balls - rolls.size) {
       :settled => break
       :not_enough_balls => return none
       :roll(road, _) => rolls.push(land.roll(road))

@@ -75,7 +75,7 @@ test "each level has the size, the posts, the balls and the deceptive roads that
   expect Set.of(map.posts.map(post => post.junction)).size == posts
   expect map.roads.count(road => road.looks * (heights[road.to] - heights[road.from]) < 0)
     >= fewest_deceptive
-  expect Planner(map).advise(deduce(map, []), balls - 1) == :not_enough_balls
+  expect Planner(map).advise(deduce(map, []), proof_only([]), balls - 1) == :not_enough_balls
 }
 
 test "a case is the same each time, and differs from the next" {
@@ -87,6 +87,13 @@ test "a case is the same each time, and differs from the next" {
 test "the valley is offered, but not without a post" {
   expect offer(:stroll, 1, valley(), valley_map()) is not none
   expect offer(:stroll, 1, valley(), valley_map(posted: [])) is none
+}
+
+test "a case that one lucky ball would settle isn't offered" {
+  flat = Land { heights: [5, 5], tilts: [1] }
+  map = flat.survey(2, [land.Route { from: 0, to: 1, scenery: 0 }], [0])
+  expect solve(map, [flat.roll(map.roads[0])]) == flat
+  expect offer(:trek, 1, flat, map) is none
 }
 
 test "the valley is offered only while all its heights are from 0 to 99" {

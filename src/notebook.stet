@@ -117,6 +117,10 @@ pub fn Notebook.implies(self, equation: Equation) -> Bool {
 }
 
 pub fn Notebook.refutes(self, equation: Equation) -> Bool {
+  claim every tilts: List<Int> {
+    if result and @allows(tilts) { not equation.holds(tilts) }
+  }
+
   simpler = @substituted(equation)
   simpler.weights.all(weight => weight == 0) and simpler.total != 0
 }

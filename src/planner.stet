@@ -1,18 +1,38 @@
 // Chooses where to roll, so that the tilts get settled whatever the balls turn out to show.
+import ./fairness { is_sure, is_sure_from, more_balls_are_sure }
 import ./land { Road, RoadMap, Roll, Slope }
 import ./notebook { Notebook, read_roll }
-import ./solver { follow_clues }
+import ./solver { follow_clues, is_sound, tilts_settle_heights }
 import ./walks { Clue, all_clues }
 
 pub type Advice = settled | roll(road: Road, balls_needed: Int) | not_enough_balls
 
-pub type Planner { pub readonly roads: List<Road>, clues: List<Clue> }
+// The rolls that a notebook was made from, real or supposed. Only the claims read them.
+pub type Seen = ProofOnly<List<Roll>>
 
-pub fn Planner.new(map: RoadMap) -> Planner { Planner { roads: map.roads, clues: all_clues(map) } }
+fn and_then(seen: Seen, roll: Roll) -> Seen { proof_only(seen + [roll]) }
+
+pub type Planner { pub readonly map: ProofOnly<RoadMap>, roads: List<Road>, clues: List<Clue> }
+  claim @roads == @map.roads
+  claim every clue in @clues { clue.is_true_of(@map) }
+
+pub fn Planner.new(map: RoadMap) -> Planner {
+  claim result.map == map
+
+  Planner { map: proof_only(map), roads: map.roads, clues: all_clues(map) }
+}
 
 // Finds the roll that leaves the fewest still to make, in the worst case.
-pub fn Planner.advise(self, start: Notebook, most_balls: Int) -> Advice {
-  claim if result is :roll(road, _) { @roads.has(road) }
+pub fn Planner.advise(self, start: Notebook, seen: Seen, most_balls: Int) -> Advice {
+  claim if result is :roll(road, needed) { @map.roads.has(road) and 1 <= needed <= most_balls }
+  claim if is_sound(start, @map, seen) and tilts_settle_heights(@map) {
+    match result {
+      :settled => is_sure(@map, seen, 0)
+      :roll(road, needed) =>
+        is_sure_from(road, @map, seen, needed) and is_sure(@map, seen, most_balls)
+      :not_enough_balls => true
+    }
+  }
 
   known = follow_clues(start, @clues)
   if known.is_settled() { return :settled }
@@ -20,30 +40,45 @@ pub fn Planner.advise(self, start: Notebook, most_balls: Int) -> Advice {
   // Most clues have been used up by now, and the search needn't read those again.
   rest = Planner { ..self, clues: @clues.filter(clue => not known.implies(clue.equation)) }
   for balls in 1..=most_balls {
-    if rest.sure_road(known, balls) is some(road) { return :roll(road, balls) }
+    if rest.sure_road(known, seen, balls) is some(road) {
+      prove if is_sure(@map, seen, balls) { is_sure(@map, seen, most_balls) } by {
+        more_balls_are_sure(@map, seen, balls, most_balls)
+      }
+
+      return :roll(road, balls)
+    }
   }
 
   :not_enough_balls
 }
 
 // A road for the first of these balls, after which the rest are sure to be enough.
-fn Planner.sure_road(self, known: Notebook, balls: Int) -> Road? {
+fn Planner.sure_road(self, known: Notebook, seen: Seen, balls: Int) -> Road? {
+  require balls > 0
   claim if result is some(road) { @roads.has(road) }
+  claim if result is some(road) and is_sound(known, @map, seen) and tilts_settle_heights(@map) {
+    is_sure_from(road, @map, seen, balls)
+  }
 
   @roads.first_where(
     road => is_in_doubt(known, road) and Slope.all.all(slope => {
-      @are_enough(known.with_finding(read_roll(Roll { road, slope })), balls - 1)
+      roll = Roll { road, slope }
+      @are_enough(known.with_finding(read_roll(roll)), and_then(seen, roll), balls - 1)
     })
   )
 }
 
 // No balls are needed after an outcome that can't happen.
-fn Planner.are_enough(self, supposed: Notebook, balls: Int) -> Bool {
+fn Planner.are_enough(self, supposed: Notebook, seen: Seen, balls: Int) -> Bool {
+  claim if result and is_sound(supposed, @map, seen) and tilts_settle_heights(@map) {
+    is_sure(@map, seen, balls)
+  }
+
   known = follow_clues(supposed, @clues)
   known.is_impossible()
     or known.is_settled()
     or @clues.any(clue => known.refutes(clue.equation))
-    or (balls > 0 and @sure_road(known, balls) is not none)
+    or (balls > 0 and @sure_road(known, seen, balls) is not none)
 }
 
 // Whether the notebook leaves open which way a ball would roll.

@@ -2,7 +2,7 @@ import ./samples { valley, valley_map, valley_road }
 import ./solver { deduce }
 
 fn advise(map: RoadMap, rolls: [Roll], most_balls: Int) -> Advice {
-  Planner(map).advise(deduce(map, rolls), most_balls)
+  Planner(map).advise(deduce(map, rolls), proof_only(rolls), most_balls)
 }
 
 test "the valley's five possible tilts take two balls" {

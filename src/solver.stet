@@ -1,4 +1,5 @@
 // Works a case out as a player could, from the map and the rolls alone.
+import ./fairness { could_be }
 import ./land { Land, RoadMap, Roll }
 import ./notebook { Notebook, read_roll }
 import ./walks { Clue, all_clues }
@@ -29,15 +30,24 @@ pub fn revealing_clue(known: Notebook, clues: [Clue]) -> Clue? {
   clues.first_where(clue => known.read_equation(clue.equation) is not none)
 }
 
-// Whether this land could be the truth, for all that the player has seen.
-pub spec fn could_be(land: Land, map: RoadMap, rolls: [Roll]) -> Bool {
-  land.fits(map) and every roll in rolls { land.shows(roll) }
+// Whether the notebook rules out no land that could be the truth.
+pub spec fn is_sound(known: Notebook, map: RoadMap, rolls: [Roll]) -> Bool {
+  every land: Land {
+    if could_be(land, map, rolls) { known.allows(land.tilts) }
+  }
+}
+
+// Whether the tilts would settle every height, whichever they turned out to be.
+pub spec fn tilts_settle_heights(map: RoadMap) -> Bool {
+  every a: Land {
+    every b: Land {
+      if a.fits(map) and b.fits(map) and a.tilts == b.tilts { a.heights == b.heights }
+    }
+  }
 }
 
 pub fn deduce(map: RoadMap, rolls: [Roll]) -> Notebook {
-  claim every land: Land {
-    if could_be(land, map, rolls) { result.allows(land.tilts) }
-  }
+  claim is_sound(result, map, rolls)
 
   var known = Notebook.blank(map)
   for roll in rolls { known = known.with_finding(read_roll(roll)) }
@@ -53,6 +63,8 @@ pub fn solve(map: RoadMap, rolls: [Roll]) -> Land? {
     }
   }
 
+  claim if result is not none { tilts_settle_heights(map) }
+
   known = deduce(map, rolls)
   if not known.is_settled() { return none }
   tilts = known.ranges.map(range => range.low)
@@ -67,9 +79,12 @@ fn heights_from(map: RoadMap, tilts: [Int]) -> List<Int>? {
     }
   }
 
+  claim if result is not none { tilts_settle_heights(map) }
+
   var found = List.filled_by(map.junction_count, junction => map.posted_height(junction))
   for _ in 0..map.junction_count {
     invariant are_right(found, map, tilts)
+    invariant follow_from_tilts(found, map)
 
     for road in map.roads {
       rise = road.looks - tilts[road.scenery]
@@ -90,6 +105,19 @@ spec fn are_right(found: [Int?], map: RoadMap, tilts: [Int]) -> Bool {
     if land.fits(map) and land.tilts == tilts {
       every junction, entry in found {
         if entry is some(height) { height == land.heights[junction] }
+      }
+    }
+  }
+}
+
+// Whether any tilts, and not just the true ones, would settle the junctions that have been reached.
+spec fn follow_from_tilts(found: [Int?], map: RoadMap) -> Bool {
+  found.size == map.junction_count and every a: Land {
+    every b: Land {
+      if a.fits(map) and b.fits(map) and a.tilts == b.tilts {
+        every junction, entry in found {
+          entry is none or a.heights[junction] == b.heights[junction]
+        }
       }
     }
   }

@@ -1,11 +1,12 @@
 // Chooses the next hint. It sees only the player's sheet, so every hint is a deduction that the
 // player could have made.
 import ./equations { Finding }
+import ./fairness { could_be }
 import ./land { Land, Road, Roll }
 import ./notebook { Notebook, read_roll }
 import ./planner { Planner }
 import ./sheet { Sheet }
-import ./solver { could_be, deduce, revealing_clue, solve }
+import ./solver { deduce, revealing_clue, solve }
 import ./walks { Clue, Leg, all_clues, leg_between }
 
 pub type Hint =
@@ -63,10 +64,8 @@ pub fn Tutor.hint(edit self, sheet: Sheet, most_balls: Int) -> Hint {
     return :read_ball(roll, before, @told)
   }
 
-  :roll(road, needed) = Planner(sheet.map).advise(before, most_balls) else {
-    panic("knowing more never makes a case need more balls")
-  }
-
+  advice = Planner(sheet.map).advise(before, proof_only(sheet.rolls), most_balls)
+  :roll(road, needed) = advice else panic("knowing more never makes a case need more balls")
   :roll(road, needed, before)
 }
 

@@ -1,0 +1,68 @@
+// What it means that the player never has to guess. It speaks only of lands, maps and balls, so it
+// can't share a mistake with the solver or the planner.
+import ./land { Land, Road, RoadMap, Roll, Slope }
+
+// Whether this land could be the truth, for all that the player has seen.
+pub spec fn could_be(land: Land, map: RoadMap, rolls: [Roll]) -> Bool {
+  land.fits(map) and every roll in rolls { land.shows(roll) }
+}
+
+// Whether no two different lands agree with all that the player has seen.
+pub spec fn leaves_no_doubt(map: RoadMap, rolls: [Roll]) -> Bool {
+  every a: Land {
+    every b: Land {
+      if could_be(a, map, rolls) and could_be(b, map, rolls) { a == b }
+    }
+  }
+}
+
+// Whether there's a way to roll this many more balls that leaves no doubt, whatever they show.
+pub spec fn is_sure(map: RoadMap, rolls: [Roll], balls: Int) -> Bool {
+  decreases (balls, 1)
+
+  leaves_no_doubt(map, rolls) or any road in map.roads { is_sure_from(road, map, rolls, balls) }
+}
+
+// The same, if the first of the balls is rolled on this road.
+pub spec fn is_sure_from(road: Road, map: RoadMap, rolls: [Roll], balls: Int) -> Bool {
+  decreases (balls, 0)
+
+  balls > 0 and every slope: Slope { is_sure(map, rolls + [Roll { road, slope }], balls - 1) }
+}
+
+// A spare ball does no harm.
+pub proof fn more_balls_are_sure(map: RoadMap, rolls: [Roll], balls: Int, more: Int) {
+  require is_sure(map, rolls, balls), balls <= more
+  claim is_sure(map, rolls, more)
+  decreases balls
+
+  prove every road in map.roads {
+    if is_sure_from(road, map, rolls, balls) { is_sure_from(road, map, rolls, more) }
+  } by {
+    prove every slope: Slope { is_sure(map, rolls + [Roll { road, slope }], more - 1) } by {
+      more_balls_are_sure(map, rolls + [Roll { road, slope }], balls - 1, more - 1)
+    }
+  }
+}
+
+// This checks the definition itself. If two lands fit all that's been seen, and a ball would roll
+// alike on both wherever it was put, then no number of balls counts as sure.
+pub proof fn twins_are_never_sure(a: Land, b: Land, map: RoadMap, rolls: [Roll], balls: Int) {
+  require a != b, could_be(a, map, rolls), could_be(b, map, rolls)
+  require every road in map.roads {
+    every slope: Slope {
+      a.shows(Roll { road, slope }) == b.shows(Roll { road, slope })
+    }
+  }
+
+  claim not is_sure(map, rolls, balls)
+  decreases balls
+
+  prove every road in map.roads {
+    if balls > 0 { not is_sure_from(road, map, rolls, balls) }
+  } by {
+    rise = a.heights[road.to] - a.heights[road.from]
+    slope: Slope = if rise < 0 { :falls } else if rise == 0 { :level } else { :climbs }
+    twins_are_never_sure(a, b, map, rolls + [Roll { road, slope }], balls - 1)
+  }
+}
