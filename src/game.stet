@@ -1,7 +1,9 @@
 // One case in play. It uses no ports, and leaves the wording of its answers to the session.
 import ./cases { Case }
+import ./fairness { could_be, is_sure_from }
 import ./land { Land, Road, Roll }
 import ./sheet { Entry, Sheet }
+import ./solver { is_sound }
 import ./tutor { Hint, Tutor }
 
 pub type Game {
@@ -16,6 +18,7 @@ pub type Game {
   claim @sheet.map == @case.map
   claim every roll in @sheet.rolls { @case.land.shows(roll) }
   claim @tutor.told.allows(@case.land.tilts)
+  claim is_sound(@tutor.told, @sheet.map, @sheet.rolls)
   claim @sheet.rolls.size <= @case.level.balls + @balls_fetched
   // Each count changes only in the method that it counts, and each of those says by how much.
   claim every method except [hint] { @hints_taken == old @hints_taken }
@@ -73,8 +76,20 @@ pub fn Game.write(edit self, entries: [Entry]) {
 }
 
 pub fn Game.hint(edit self) -> Hint {
+  claim result.is_true_of(@case.land, @sheet)
+
+  // It gives nothing away, since it's as true of any other land that the player can't yet rule out.
+  claim every land: Land {
+    if could_be(land, @sheet.map, @sheet.rolls) { result.is_true_of(land, @sheet) }
+  }
+
+  // After a roll that it advises, the rest of the balls that it counts on are sure to be enough.
+  claim if result is :roll(road, needed, _) {
+    @sheet.map.roads.has(road) and is_sure_from(road, @sheet.map, @sheet.rolls, needed)
+  }
+
   claim if result is :climb(_, answer) | :fix_road(_, answer) { answer == @case.land }
-  claim @hints_taken == old @hints_taken + 1
+  claim @hints_taken == old @hints_taken + 1 and @sheet == old @sheet
 
   @hints_taken += 1
   @tutor.hint(@sheet, @case.level.balls)

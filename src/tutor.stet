@@ -1,12 +1,12 @@
 // Chooses the next hint. It sees only the player's sheet, so every hint is a deduction that the
 // player could have made.
 import ./equations { Finding }
-import ./fairness { could_be }
+import ./fairness { could_be, is_sure_from }
 import ./land { Land, Road, Roll }
 import ./notebook { Notebook, read_roll }
 import ./planner { Planner }
 import ./sheet { Sheet }
-import ./solver { deduce, revealing_clue, solve }
+import ./solver { deduce, is_sound, revealing_clue, solve, tilts_settle_heights }
 import ./walks { Clue, Leg, all_clues, leg_between }
 
 pub type Hint =
@@ -19,19 +19,43 @@ pub type Hint =
   | fix_road(Road, answer: Land)
   | hand_in
 
+// Whether what the hint holds would be true if this were the land. That :hand_in only comes when
+// the answer is right is left to the tests.
+pub spec fn Hint.is_true_of(self, land: Land, sheet: Sheet) -> Bool {
+  tilts = land.tilts
+  match self {
+    :trace(clue) => clue.equation.holds(tilts)
+    :work_out(clue, finding, before, after) => clue.equation.holds(tilts)
+      and finding.holds(tilts)
+      and before.allows(tilts)
+      and after.allows(tilts)
+    :read_ball(roll, before, after) =>
+      sheet.rolls.has(roll) and before.allows(tilts) and after.allows(tilts)
+    :roll(_, _, known) => known.allows(tilts)
+    :fix_note(scenery, tilt) => tilts.get(scenery) == tilt
+    :climb(leg, answer) => answer == land and leg.is_on(land)
+    :fix_road(road, answer) => answer == land and sheet.map.roads.has(road)
+    :hand_in => true
+  }
+}
+
 pub type Tutor {
   pub readonly told: Notebook,
   traced: List<Size> = [],  // The walk that was last traced. The next hint about it works it out.
 }
 
-pub fn Tutor.new(sheet: Sheet) -> Tutor { Tutor { told: Notebook.blank(sheet.map) } }
+pub fn Tutor.new(sheet: Sheet) -> Tutor {
+  claim is_sound(result.told, sheet.map, sheet.rolls)
+
+  Tutor { told: Notebook.blank(sheet.map) }
+}
 
 // `most_balls` has to be enough to settle the case from its start.
 pub fn Tutor.hint(edit self, sheet: Sheet, most_balls: Int) -> Hint {
   // What the player has been told never rules out a land that could be the true one.
   claim every land: Land {
     if could_be(land, sheet.map, sheet.rolls) and (old @told).allows(land.tilts) {
-      @told.allows(land.tilts)
+      @told.allows(land.tilts) and result.is_true_of(land, sheet)
     }
   }
 
@@ -39,6 +63,12 @@ pub fn Tutor.hint(edit self, sheet: Sheet, most_balls: Int) -> Hint {
     every land: Land {
       if could_be(land, sheet.map, sheet.rolls) { land == answer }
     }
+  }
+
+  claim if result is :roll(road, needed, _)
+      and is_sound(old @told, sheet.map, sheet.rolls)
+      and tilts_settle_heights(sheet.map) {
+    sheet.map.roads.has(road) and is_sure_from(road, sheet.map, sheet.rolls, needed)
   }
 
   @told = with_sound_notes(@told, sheet)
