@@ -1,3 +1,5 @@
+import ./cases { Case, Level }
+import ./land { Post, Roll }
 import ./samples { valley, valley_map, valley_road }
 
 test "a fresh map shows the post, and how each road looks" {
@@ -33,11 +35,11 @@ test "notes, balls, accusations and a traced loop all show" {
 test "a ball's note is by its own road, and names the lower end unless the road is level" {
   var sheet = Sheet(valley_map())
   sheet.rolls = [
-    land.Roll { road: valley_road(0, 1), slope: :level },
-    land.Roll { road: valley_road(1, 2), slope: :climbs },
-    land.Roll { road: valley_road(0, 3), slope: :level },
-    land.Roll { road: valley_road(2, 5), slope: :falls },
-    land.Roll { road: valley_road(3, 4), slope: :falls },
+    Roll { road: valley_road(0, 1), slope: :level },
+    Roll { road: valley_road(1, 2), slope: :climbs },
+    Roll { road: valley_road(0, 3), slope: :level },
+    Roll { road: valley_road(2, 5), slope: :falls },
+    Roll { road: valley_road(3, 4), slope: :falls },
   ]
   expect draw(sheet) == """
                ball still            ball to B
@@ -49,4 +51,50 @@ test "a ball's note is by its own road, and names the lower end unless the road 
           v     ball to E      v                    v
        (D  ?)-- walls -2 -->(E  ?)-- walls -3 -->(F  ?)
     """
+}
+
+// Reads a fresh map as a player would, from the page alone.
+fn read_back(page: Str) -> (List<Road>, List<Post>) {
+  lines = page.lines().map(line => line.pad_end(99))
+  var roads = List<Road>(), posts = List<Post>()
+  for y, line in lines {
+    for x in 0..80 {
+      from = junction_at(line, x) else continue
+      if line[x] == '[' and line[x + 3..x + 5].to_int() is some(height) {
+        posts.push(Post { junction: from, height })
+      }
+
+      if line[x + 20] == '>' {
+        roads.push(read_road(from, junction_at(line, x + 21), line[x + 6..x + 20].trim_chars("-")))
+      }
+
+      if lines.get(y + 5) is some(below) and below[x + 3] == 'v' {
+        roads.push(read_road(from, junction_at(lines[y + 6], x), lines[y + 2][x - 3..x + 10]))
+      }
+    }
+  }
+
+  (roads, posts)
+}
+
+fn junction_at(line: Str, x: Size) -> Size? {
+  if line[x] is '(' | '[' { Size(line[x + 1] - 'A') } else { none }
+}
+
+fn read_road(from: Size, to: Size?, label: Str) -> Road {
+  (name, rise) = label.trim().cut(' ')
+  sceneries: List<Text> = ["pines", "walls", "crags", "heath", "dunes"]
+  Road {
+    from,
+    to: to else panic("an arrow points at a junction"),
+    scenery: sceneries.find(name) else panic("a road has a scenery"),
+    looks: rise?.to_int() else panic("a road has a rise"),
+  }
+}
+
+test "the page shows just the roads and posts of the case, at every level" {
+  map = Case(each(Level.all), each(1..=4)).map
+  (roads, posts) = read_back(draw(Sheet(map)))
+  expect roads == map.roads
+  expect posts == map.posts.sorted_by(post => post.junction)
 }
