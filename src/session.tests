@@ -58,6 +58,30 @@ test "a mistyped line is explained, and changes nothing" {
   expect session == valley_session()
 }
 
+test "a command that takes no words is a mistake with one, even when obeying it would cost" {
+  verb =
+    each("hint", "h", "check", "reveal", "fetch", "map", "m", "help", "?", "rules", "q", "exit")
+  var session = valley_session()
+  for line in ["roll ab", "roll bc", valley_heights] { _ = session.type_line(line) }
+  before = copy session
+  expect session.type_line("{verb} ab") == "Type {verb} by itself."
+  expect session == before
+}
+
+test "a command's other name does just what the command does" {
+  (other, line) = each(
+    ("m", "map"),
+    ("?", "help"),
+    ("h", "hint"),
+    ("q", "quit"),
+    ("exit", "quit"),
+    ("w ab", "walk ab"),
+  )
+
+  var first = valley_session(), second = valley_session()
+  expect first.type_line(other) == second.type_line(line) and first == second
+}
+
 test "any bytes at all get an answer" (line: List<u8>) {
   var session = valley_session()
   _ = session.answer(line, 1)
