@@ -133,7 +133,9 @@ spec fn is_right(sheet: Sheet, land: Land) -> Bool {
 
 // Closes the case, with the answer written on the sheet.
 pub fn Game.give_up(edit self) {
-  claim is_right(@sheet, @case.land)
+  claim is_right(@sheet, @case.land) and @status == :given_up
+  claim @sheet.tilts.size == @case.land.tilts.size
+    and every scenery, tilt in @case.land.tilts { @sheet.tilts[scenery] == tilt }
 
   land = @case.land
   @sheet.heights = filled_in(land.heights)

@@ -13,6 +13,15 @@ test "the options choose the case, and the end of input ends the game" with scen
   })
 }
 
+test "a case that isn't named is picked afresh, at the start and by new" with scenarios {
+  with_game(() => {
+    runs = List.filled_by(2, _ => run_command("", input: "new\nnew\n").stdout)
+    headings =
+      runs.join("").lines().filter(line => line.starts_with("Case: ")).map(line => copy line)
+    expect Set.of(headings).size == 6
+  })
+}
+
 test "a wrong option is refused" with scenarios {
   with_game(() => {
     expect run_command("--level sprint").exit_code == 2

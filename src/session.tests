@@ -18,6 +18,21 @@ test "new keeps the level and picks a number, unless it's told them" {
   expect session.type_line("new 3").starts_with("Case: ramble 3 ")
 }
 
+// No case could be settled without the range of the tilts, so it has to be the solver's own.
+test "the player is told the true range of the tilts, the balls in hand and the commands" {
+  var session = valley_session()
+  range = "from -{max_tilt} to +{max_tilt}"
+  expect max_tilt == 4 and session.type_line("rules").contains("whole number, {range}.")
+  expect session.greeting().contains("Case: stroll 1    Balls left: 2    Each tilt is {range}\n")
+  _ = session.type_line("roll ab")
+  expect session.type_line("map").starts_with("Case: stroll 1    Balls left: 1 ")
+  expect session.type_line("help").contains("roll a ball on the road from A to B")
+}
+
+test "the top level has no harder one to offer" {
+  expect invitation(:trek) == "Type new for another case."
+}
+
 test "an empty line draws the map" {
   var session = valley_session()
   expect session.type_line("  ").contains("[A 20]-- pines +2 -->(B  ?)")
@@ -217,6 +232,9 @@ test "giving up shows the answer, which can't then be handed in" {
   var session = valley_session()
   shown = session.type_line("reveal")
   expect shown.contains("[A 20]-- pines +2! ->(B 19)") and shown.contains("(F 19)")
+  expect shown.ends_with(
+    "The tilts are pines +3 and walls -1, and balls seem to roll uphill on AB. Type new for another case."
+  )
   expect session.type_line("check").starts_with("This case is closed.")
   _ = session.type_line("new")
   expect session.type_line("check").starts_with("Fill in")
