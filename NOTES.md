@@ -23,6 +23,7 @@
 - A level and a case number always give the same case. Nothing is saved between runs.
 - From stroll to trek, a case has 6, 9, 12 or 16 junctions, 2 to 5 sceneries and at least 1 to 4
   deceptive roads. The two larger levels have two posts. Trek gives three balls, and the others two.
+- No two sceneries of a case have the same tilt. The player isn't told so, and never needs to know.
 - The hints' method needs every ball in the worst case. On some treks, more algebra saves one or two.
 - Rolling on the same road again is free.
 - A player with no balls left can `fetch` one, so a wasted ball never makes a case unsolvable.
@@ -30,6 +31,7 @@
   it judges nothing.
 - Hints, fetched balls and wrong answers are counted, and reported when the case is solved.
 - Tilts that the player notes aren't part of the answer. Hints skip one that's right and deducible.
-- A posted height can't be overwritten. Other heights are entered from 0 to 99.
+- A posted height can't be overwritten. Other heights are entered from 0 to 99, and every true
+  height is in that range.
 - After `reveal` or a right answer, the case can be looked at but not played. `new` starts another at
   once, even in the middle of a case.

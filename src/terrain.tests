@@ -9,6 +9,7 @@ test "a countryside has the shape that was asked for" (seed: u32) {
   (land, map) = made_up(seed)
   expect Set.of(map.roads.map(road => (road.from, road.to))).size == 14
   expect Set.of(map.roads.map(road => road.scenery)).size == 4
+  expect Set.of(land.tilts).size == 4
   expect Set.of(map.posts.map(post => post.junction)).size == 2
   expect land.heights.size == 12 and land.heights.all(height => 10 <= height <= 99)
   for road in map.roads {
