@@ -32,29 +32,47 @@ its scenery. Each tilt is a whole number from -4 to +4, and B's height is posted
 | `check` | Solved! |
 
 ## What's proved
+The proofs are about the game's values, and stop short of the text that you type and read. They say
+nothing of a call that crashes or never ends.
+
 - The true rises around any loop add up to zero, and every road looks like its true rise plus the one
   tilt of its scenery.
 - Posted heights and rolled balls agree with the true heights.
-- For every case that's offered, there are rolls, no more than you have balls, after which only one
-  set of heights and tilts agrees with them and the map. This is checked each time a case is made, by
-  a solver that's proved never to rule out a possible answer.
-- The ranges that the hints work from always hold the true tilts, and the heights that they work from
-  are the true ones.
+- You never have to guess. For every case that's offered, there's a way to roll your balls after
+  which only one set of heights and tilts is possible, whatever the balls show. This is checked each
+  time a case is made, by a planner that's proved to accept no plan that needs luck. src/fairness.stet
+  says exactly what that means.
+- Every true height is from 0 to 99, and a case has its level's least number of deceptive roads.
+  These too are checked each time a case is made.
+- The equations, ranges, tilts and heights that a hint is worded from are true. They're as true of
+  any other land that you can't yet rule out, so they give nothing away. A roll that a hint advises
+  begins a plan that needs no luck, though after a wasted ball it may need more than you have left.
 - An answer is accepted exactly when every height is right and just the deceptive roads are accused.
-  The answer that `reveal` shows is right by the same rule.
+  The answer that `reveal` shows is right by the same rule, and has the true tilts.
+- A line that's refused changes nothing, and nor do `map`, `walk`, `help` and `rules`. Only `new`
+  changes a closed case.
+- A ball is spent only by the first roll on a road. Each hint, fetched ball and wrong answer that the
+  game handles adds one to its count, and nothing else in a case changes those counts.
 
 ## What's only tested
-- That you can pick those rolls without luck, whatever the balls show. The planner is compared with a
-  model that tries every set of tilts and every way to roll.
 - That the search for a case ends. It takes a few hundredths of a second on average at the top level.
-- That following the hints finishes a case, even after wasted balls and wrong entries.
-- Reading your lines, that a mistyped one changes nothing, and all drawing and wording, including the
-  numbers as the map and the hints print them.
+- That a level and a number always give the same case. Fourteen cases of each level are pinned.
+- Each level's size, sceneries, posts and balls, and that the hints' method needs every ball.
+- That there's always a next hint, that following the hints finishes a case, even after wasted balls
+  and wrong entries, and that "Everything adds up" comes only when it does. If a hint found no plan
+  for its roll, the program would stop.
+- That following the hints from the start needs no fetched ball, and that a hint warns you when one
+  may be needed.
+- Reading your lines: which are mistakes, what the others mean, and that every height from 0 to 99
+  can be entered.
+- All drawing and wording, including the record at the end. On sample cases of each level, the tests
+  read the map back, and check what's said of each ball, and each fact in a hint, against the truth.
 
 ## The code
 | In src/ | What it has |
 |-|-|
 | land, terrain, cases | The truth and its map, making them up, and deciding which to offer |
+| fairness | What it means that you never have to guess, for the proofs |
 | walks, equations, notebook, solver, planner | Deduction from loops, posts and balls, and where to roll |
 | sheet, game, tutor | What the player has seen and written, a case in play, and the choice of hint |
 | commands, session, main | Lines in, and lines out |
