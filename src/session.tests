@@ -83,6 +83,12 @@ test "a command that takes no words is a mistake with one, even when obeying it 
   expect session == before
 }
 
+test "junction H with its height left off is a mistake, and doesn't cost a hint" {
+  var session = Session(:ramble, 12)
+  expect session.type_line(each("H", "H=")).starts_with("I don't know that command.")
+  expect session.game.hints_taken == 0
+}
+
 test "a command's other name does just what the command does" {
   (other, line) = each(
     ("m", "map"),
