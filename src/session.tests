@@ -89,6 +89,24 @@ test "junction H with its height left off is a mistake, and doesn't cost a hint"
   expect session.game.hints_taken == 0
 }
 
+// The claim on `answer` takes the parser's word for what a mistake is. This doesn't.
+test "a line that begins with a name on the map costs nothing, however it goes on" {
+  fresh = Session(each(Level.all), 12)
+  map = fresh.game.case.map
+  names = List.filled_by(map.junction_count, junction => words.junction(junction))
+    + words.scenery_names[..map.scenery_count]
+  for name in names {
+    for rest in ["", " ", "=", ",", " ?", " -", " 4", " 4o", " o", " {words.road(map.roads[0])}"] {
+      var session = copy fresh
+      reply = session.type_line(name + rest)
+      game = session.game
+      costs = (game.hints_taken, game.wrong_answers, game.sheet.rolls.size)
+      expect (name + rest, costs) == (name + rest, (0, 0, 0))
+      expect reply != "(quit)" and game.status == :open and game.case == fresh.game.case
+    }
+  }
+}
+
 test "a command's other name does just what the command does" {
   (other, line) = each(
     ("m", "map"),
