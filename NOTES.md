@@ -25,6 +25,8 @@
   deceptive roads. The two larger levels have two posts. Trek gives three balls, and the others two.
 - No two sceneries of a case have the same tilt. The player isn't told so, and never needs to know.
 - The hints' method needs every ball in the worst case. On some treks, more algebra saves one or two.
+- `m`, `r`, `w`, `q` and `?` are short for `map`, `roll`, `walk`, `quit` and `help`, and `exit` quits
+  too. `hint` has no short form, since H is a junction.
 - Rolling on the same road again is free.
 - A player with no balls left can `fetch` one, so a wasted ball never makes a case unsolvable.
 - `check` says whether the heights or the roads are wrong, but not which ones. With a blank junction

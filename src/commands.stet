@@ -36,6 +36,7 @@ pub fn parse(line: [u8], map: RoadMap) -> Command {
     return :write(typed.chunks(2).map(pair => parse_entry(pair, map)))
   }
 
+  // A command that costs anything can't have a junction's letter for short.
   match verb {
     "map" | "m" => alone(:map, verb, rest)
     "help" | "?" => alone(:help, verb, rest)
@@ -46,7 +47,7 @@ pub fn parse(line: [u8], map: RoadMap) -> Command {
     "accuse" => :write(parse_roads(verb, rest, map).map(road => Entry.accuse(road)))
     "pardon" => :write(parse_roads(verb, rest, map).map(road => Entry.pardon(road)))
     "walk" | "w" => :walk(parse_walk(rest, map))
-    "hint" | "h" => alone(:hint, verb, rest)
+    "hint" => alone(:hint, verb, rest)
     "check" => alone(:check, verb, rest)
     "reveal" => alone(:reveal_answer, verb, rest)
     "new" => parse_new(rest)

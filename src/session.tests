@@ -74,8 +74,7 @@ test "a mistyped line is explained, and changes nothing" {
 }
 
 test "a command that takes no words is a mistake with one, even when obeying it would cost" {
-  verb =
-    each("hint", "h", "check", "reveal", "fetch", "map", "m", "help", "?", "rules", "q", "exit")
+  verb = each("hint", "check", "reveal", "fetch", "map", "m", "help", "?", "rules", "q", "exit")
   var session = valley_session()
   for line in ["roll ab", "roll bc", valley_heights] { _ = session.type_line(line) }
   before = copy session
@@ -108,14 +107,8 @@ test "a line that begins with a name on the map costs nothing, however it goes o
 }
 
 test "a command's other name does just what the command does" {
-  (other, line) = each(
-    ("m", "map"),
-    ("?", "help"),
-    ("h", "hint"),
-    ("q", "quit"),
-    ("exit", "quit"),
-    ("w ab", "walk ab"),
-  )
+  (other, line) =
+    each(("m", "map"), ("?", "help"), ("q", "quit"), ("exit", "quit"), ("w ab", "walk ab"))
 
   var first = valley_session(), second = valley_session()
   expect first.type_line(other) == second.type_line(line) and first == second
@@ -176,7 +169,7 @@ test "heights and tilts are written several at a time, and rubbed out" {
 }
 
 test "every height from 0 to 99 can be entered at every junction that isn't posted" {
-  // This map has the junctions H and M, whose letters are also commands.
+  // This map has the junction M, whose letter is also a command.
   var session = Session(:trek, 12)
   for junction in session.game.sheet.blank_junctions() {
     name = words.junction(junction)
