@@ -82,6 +82,12 @@ test "a command that takes no words is a mistake with one, even when obeying it 
   expect session == before
 }
 
+test "the walk that's given as an example keeps to the roads of a hike" {
+  var session = Session(:hike, 12)
+  example = session.type_line("walk").cut_text("as in ").1 else panic("it gives an example")
+  expect session.type_line(example.trim_suffix(".")).contains("In all")
+}
+
 test "junction H with its height left off is a mistake, and doesn't cost a hint" {
   var session = Session(:ramble, 12)
   expect session.type_line(each("H", "H=")).starts_with("I don't know that command.")
