@@ -88,6 +88,27 @@ test "the walk that's given as an example keeps to the roads of a hike" {
   expect session.type_line(example.trim_suffix(".")).contains("In all")
 }
 
+test "every example in the answer to a mistake can be typed on the map in hand" {
+  map = Case(each(Level.all), each(1..=6)).map
+  var examples = Set<Text>(), refused = List<Text>()
+  for verb in vocabulary + ["new"] {
+    for word in vocabulary {
+      _ = commands.parse("{verb} {word}", map) catch mistake {
+        if mistake.message.cut_text("as in ").1 is some(rest) {
+          for example in rest.cut('.').0.split_text(" or ") { examples.add(example) }
+        }
+      }
+    }
+  }
+
+  for example in examples {
+    _ = commands.parse(example, map) catch _ { refused.push(example) }
+  }
+
+  // There's one each for roll, accuse, pardon, walk, new, a height and a tilt.
+  expect examples.size == 7 and refused == []
+}
+
 test "junction H with its height left off is a mistake, and doesn't cost a hint" {
   var session = Session(:ramble, 12)
   expect session.type_line(each("H", "H=")).starts_with("I don't know that command.")
