@@ -1,7 +1,8 @@
 // Reads what the player types. A command that comes out of here names only things on the map.
 import ./cases { Level, Number }
 import ./land { Road, RoadMap, max_height, max_tilt }
-import ./sheet { Entry }
+import ./sheet { Entry, Sheet }
+import ./walks { all_clues }
 import ./words
 
 pub type Command =
@@ -83,8 +84,11 @@ fn parse_new(rest: [Text]) -> Command {
 fn is_value(word: Str) -> Bool { word == "?" or word.bytes.any(byte => byte.is_digit()) }
 
 fn parse_entry(pair: [Text], map: RoadMap) -> Entry {
-  [name, value] = pair
-    else fail Mistake { message: "Give each junction or scenery a number, as in B 41 or pines -2." }
+  [name, value] = pair else {
+    unposted = Sheet(map).blank_junctions()[0]
+    example = "{words.junction(unposted)} 41 or pines -2"
+    fail Mistake { message: "Give each junction or scenery a number, as in {example}." }
+  }
 
   sceneries = words.scenery_names[..map.scenery_count]
   if sceneries.find(name) is some(scenery) {
@@ -130,7 +134,8 @@ fn parse_one_road(rest: [Text], map: RoadMap) -> Road {
 fn parse_walk(rest: [Text], map: RoadMap) -> List<Size> {
   stops = parse_junctions(rest, map)
   if stops.size < 2 {
-    fail Mistake { message: "List the junctions in order, as in walk ABEDA." }
+    example = all_clues(map).first_where(clue => clue.is_loop()) else panic("a map has a loop")
+    fail Mistake { message: "List the junctions in order, as in walk {words.walk(example.stops)}." }
   }
 
   for at in 1..stops.size { _ = find_road(stops[at - 1], stops[at], map) }
