@@ -26,6 +26,14 @@ pub type Game {
   claim every method except [check] { @wrong_answers == old @wrong_answers }
   claim every method except [roll] { @sheet.rolls == old @sheet.rolls }
   claim every method { @case == old @case }
+  // There's no way to win but by handing in an answer.
+  claim every method except [check, give_up] { @status == old @status }
+  // What the player has written stays until they change it or give up.
+  claim every method except [write, give_up] {
+    @sheet.heights == old @sheet.heights
+      and @sheet.tilts == old @sheet.tilts
+      and @sheet.accused == old @sheet.accused
+  }
 
 pub type Status = open | solved | given_up
 pub type Refusal = no_balls_left | balls_in_hand | case_closed
@@ -98,6 +106,7 @@ pub fn Game.hint(edit self) -> Hint {
 // An unfinished answer isn't judged, so it costs nothing and gives nothing away.
 pub fn Game.check(edit self) -> Verdict {
   claim (result is :right) == is_right(@sheet, @case.land)
+  claim (result is :right | :wrong_roads) == has_right_heights(@sheet, @case.land)
   claim @status == if result is :right { :solved } else { old @status }
   claim @sheet == old @sheet and @case == old @case
   claim (result is :unfinished) == @sheet.heights.has(none)
@@ -119,16 +128,19 @@ fn judge(sheet: Sheet, heights: [Int]) -> Verdict {
   if sheet.misjudged_road(heights) is none { :right } else { :wrong_roads }
 }
 
-// Every height is right, and a road is accused just if it looks to go one way and goes the other.
-spec fn is_right(sheet: Sheet, land: Land) -> Bool {
+spec fn has_right_heights(sheet: Sheet, land: Land) -> Bool {
   sheet.heights.size == land.heights.size
     and every junction, height in land.heights { sheet.heights[junction] == height }
-    and every road in sheet.map.roads {
-      land.explains(road)
-        and sheet.accused.has(road)
-          == ((road.looks > 0 and land.heights[road.to] < land.heights[road.from])
-            or (road.looks < 0 and land.heights[road.to] > land.heights[road.from]))
-    }
+}
+
+// Every height is right, and a road is accused just if it looks to go one way and goes the other.
+spec fn is_right(sheet: Sheet, land: Land) -> Bool {
+  has_right_heights(sheet, land) and every road in sheet.map.roads {
+    land.explains(road)
+      and sheet.accused.has(road)
+        == ((road.looks > 0 and land.heights[road.to] < land.heights[road.from])
+          or (road.looks < 0 and land.heights[road.to] > land.heights[road.from]))
+  }
 }
 
 // Closes the case, with the answer written on the sheet.
