@@ -16,6 +16,7 @@ pub type Game {
   pub readonly status: Status = :open,
 }
   claim @sheet.map == @case.map
+  claim @sheet.shows_posts()
   claim every roll in @sheet.rolls { @case.land.shows(roll) }
   claim @tutor.told.allows(@case.land.tilts)
   claim is_sound(@tutor.told, @sheet.map, @sheet.rolls)

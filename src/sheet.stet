@@ -17,6 +17,11 @@ pub type Entry =
   | accuse(Road)
   | pardon(Road)
 
+// Whether each posted junction has its post's height. It's the sheet's heights that are drawn.
+pub spec fn Sheet.shows_posts(self) -> Bool {
+  every post in @map.posts { @heights.get(post.junction) == some(some(post.height)) }
+}
+
 pub fn Sheet.new(map: RoadMap) -> Sheet {
   Sheet {
     map,
@@ -32,7 +37,9 @@ pub fn Sheet.blank_junctions(self) -> List<Size> {
 }
 
 pub fn Sheet.write(edit self, entry: Entry) {
+  require entry is not :height(junction, _) or @map.posted_height(junction) is none
   claim @map == old @map and @rolls == old @rolls
+  claim if (old self).shows_posts() { @shows_posts() }
 
   match entry {
     :height(junction, metres) => @heights[junction] = metres
