@@ -26,6 +26,20 @@ pub fn Session.answer(edit self, line: [u8], fresh_number: Number) -> Reply {
     identical(self, old self) and result is :say(_)
   }
 
+  // Nor does a command that's refused, even while the refusal is being explained.
+  claim if Session.obey failed _ { identical(self, old self) }
+
+  // These are the only commands that may change anything, and when.
+  claim if commands.parse(line, old @game.sheet.map) succeeds {
+    asked = commands.parse(line, old @game.sheet.map)
+    identical(self, old self) or match asked {
+      :map | :help | :rules | :walk(_) => false
+      :new_case(_, _) => true
+      :roll(_) => old @game.status is :open
+      else => old @game.status is :open and @game.sheet.rolls == old @game.sheet.rolls
+    }
+  }
+
   command = commands.parse(line, @game.sheet.map) catch mistake {
     return :say(paragraph(mistake.message))
   }
