@@ -2,7 +2,7 @@
 import ./cases { Case }
 import ./fairness { could_be, is_sure_from }
 import ./land { Land, Road, Roll }
-import ./sheet { Entry, Sheet }
+import ./sheet { Entry, Sheet, has_right_heights, is_right }
 import ./solver { is_sound }
 import ./tutor { Hint, Tutor }
 
@@ -16,7 +16,7 @@ pub type Game {
   pub readonly status: Status = :open,
 }
   claim @sheet.map == @case.map
-  claim @sheet.shows_posts()
+  claim @sheet.heights.size == @sheet.map.junction_count and @sheet.shows_posts()
   claim every roll in @sheet.rolls { @case.land.shows(roll) }
   claim @tutor.told.allows(@case.land.tilts)
   claim is_sound(@tutor.told, @sheet.map, @sheet.rolls)
@@ -94,7 +94,9 @@ pub fn Game.hint(edit self) -> Hint {
 
   // After a roll that it advises, the rest of the balls that it counts on are sure to be enough.
   claim if result is :roll(road, needed, _) {
-    @sheet.map.roads.has(road) and is_sure_from(road, @sheet.map, @sheet.rolls, needed)
+    @sheet.map.roads.has(road)
+      and is_sure_from(road, @sheet.map, @sheet.rolls, needed)
+      and needed <= @case.level.balls
   }
 
   claim if result is :climb(_, answer) | :fix_road(_, answer) { answer == @case.land }
@@ -127,21 +129,6 @@ fn judge(sheet: Sheet, heights: [Int]) -> Verdict {
   if sheet.heights.has(none) { return :unfinished }
   if sheet.heights != filled_in(heights) { return :wrong_heights }
   if sheet.misjudged_road(heights) is none { :right } else { :wrong_roads }
-}
-
-spec fn has_right_heights(sheet: Sheet, land: Land) -> Bool {
-  sheet.heights.size == land.heights.size
-    and every junction, height in land.heights { sheet.heights[junction] == height }
-}
-
-// Every height is right, and a road is accused just if it looks to go one way and goes the other.
-spec fn is_right(sheet: Sheet, land: Land) -> Bool {
-  has_right_heights(sheet, land) and every road in sheet.map.roads {
-    land.explains(road)
-      and sheet.accused.has(road)
-        == ((road.looks > 0 and land.heights[road.to] < land.heights[road.from])
-          or (road.looks < 0 and land.heights[road.to] > land.heights[road.from]))
-  }
 }
 
 // Closes the case, with the answer written on the sheet.

@@ -1,6 +1,6 @@
 // What the player has seen and written down. It holds nothing hidden, so the drawing and the hints,
 // which are given only this, can't let a secret slip.
-import ./land { Road, RoadMap, Roll }
+import ./land { Land, Road, RoadMap, Roll }
 
 pub data Sheet {
   map: RoadMap,
@@ -52,4 +52,19 @@ pub fn Sheet.write(edit self, entry: Entry) {
 // The first road that's accused and shouldn't be, or the reverse, if these are the true heights.
 pub fn Sheet.misjudged_road(self, heights: [Int]) -> Road? {
   @map.roads.first_where(road => @accused.has(road) != road.is_deceptive(heights))
+}
+
+pub spec fn has_right_heights(sheet: Sheet, land: Land) -> Bool {
+  sheet.heights.size == land.heights.size
+    and every junction, height in land.heights { sheet.heights[junction] == height }
+}
+
+// Every height is right, and a road is accused just if it looks to go one way and goes the other.
+pub spec fn is_right(sheet: Sheet, land: Land) -> Bool {
+  has_right_heights(sheet, land) and every road in sheet.map.roads {
+    land.explains(road)
+      and sheet.accused.has(road)
+        == ((road.looks > 0 and land.heights[road.to] < land.heights[road.from])
+          or (road.looks < 0 and land.heights[road.to] > land.heights[road.from]))
+  }
 }

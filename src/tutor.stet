@@ -5,7 +5,7 @@ import ./fairness { could_be, is_sure_from }
 import ./land { Land, Road, Roll }
 import ./notebook { Notebook, read_roll }
 import ./planner { Planner }
-import ./sheet { Sheet }
+import ./sheet { Sheet, has_right_heights, is_right }
 import ./solver { deduce, is_sound, revealing_clue, solve, tilts_settle_heights }
 import ./walks { Clue, Leg, all_clues, leg_between }
 
@@ -19,8 +19,7 @@ pub type Hint =
   | fix_road(Road, answer: Land)
   | hand_in
 
-// Whether what the hint holds would be true if this were the land. That :hand_in only comes when
-// the answer is right is left to the tests.
+// Whether what the hint holds, and what it says of the sheet, would be true if this were the land.
 pub spec fn Hint.is_true_of(self, land: Land, sheet: Sheet) -> Bool {
   tilts = land.tilts
   match self {
@@ -32,10 +31,14 @@ pub spec fn Hint.is_true_of(self, land: Land, sheet: Sheet) -> Bool {
     :read_ball(roll, before, after) =>
       sheet.rolls.has(roll) and before.allows(tilts) and after.allows(tilts)
     :roll(_, _, known) => known.allows(tilts)
-    :fix_note(scenery, tilt) => tilts.get(scenery) == tilt
+    :fix_note(scenery, tilt) =>
+      tilts.get(scenery) == tilt and sheet.tilts.get(scenery) is some(some(note)) and note != tilt
     :climb(leg, answer) => answer == land and leg.is_on(land)
-    :fix_road(road, answer) => answer == land and sheet.map.roads.has(road)
-    :hand_in => true
+    :fix_road(road, answer) => answer == land
+      and sheet.map.roads.has(road)
+      and land.explains(road)
+      and sheet.accused.has(road) != road.is_deceptive(land.heights)
+    :hand_in => is_right(sheet, land)
   }
 }
 
@@ -52,6 +55,8 @@ pub fn Tutor.new(sheet: Sheet) -> Tutor {
 
 // `most_balls` has to be enough to settle the case from its start.
 pub fn Tutor.hint(edit self, sheet: Sheet, most_balls: Int) -> Hint {
+  proved require sheet.heights.size == sheet.map.junction_count
+
   // What the player has been told never rules out a land that could be the true one.
   claim every land: Land {
     if could_be(land, sheet.map, sheet.rolls) and (old @told).allows(land.tilts) {
@@ -65,6 +70,7 @@ pub fn Tutor.hint(edit self, sheet: Sheet, most_balls: Int) -> Hint {
     }
   }
 
+  claim if result is :roll(_, needed, _) { needed <= most_balls }
   claim if result is :roll(road, needed, _)
       and is_sound(old @told, sheet.map, sheet.rolls)
       and tilts_settle_heights(sheet.map) {
@@ -136,8 +142,14 @@ fn finishing_hint(sheet: Sheet, answer: Land) -> Hint {
 
 // A road from a height that the player has right to one that's blank or wrong.
 fn next_climb(sheet: Sheet, answer: Land) -> Leg? {
-  is_right = List.filled_by(answer.heights.size, at => sheet.heights[at] == answer.heights[at])
-  road = try sheet.map.roads.first_where(road => is_right[road.from] != is_right[road.to])
-  (from, to) = if is_right[road.from] { (road.from, road.to) } else { (road.to, road.from) }
-  leg_between(sheet.map, from, to)
+  claim if result is none and sheet.heights.size == answer.heights.size {
+    has_right_heights(sheet, answer)
+  }
+
+  is_done = List.filled_by(answer.heights.size, at => sheet.heights[at] == answer.heights[at])
+  if not is_done.has(false) { return none }
+  road = sheet.map.roads.first_where(road => is_done[road.from] != is_done[road.to])
+    else panic("a post is always right, and every junction is joined to one")
+  (from, to) = if is_done[road.from] { (road.from, road.to) } else { (road.to, road.from) }
+  leg_between(sheet.map, from, to) else panic("a road joins its own ends")
 }
