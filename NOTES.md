@@ -9,6 +9,14 @@
   told that each tilt is from -4 to +4.
 - **What does "the available ball rolls" mean?** Here it's a few balls, for roads that the player
   picks. "Enough" is read strictly: there's a way to pick that works whatever the balls then show.
+- **Should the hints use all that the loops reveal?** Here they use an equation only once it comes
+  down to one tilt, or to the gap between two. On about a fifth of treks, harder algebra saves balls,
+  and a hint may advise a roll whose outcome is already fixed, or a fetch that isn't needed. A few,
+  such as trek 95, need no ball at all. Hints could teach that algebra, or those treks could be left
+  out, which would change what their numbers mean.
+- **Must some hint in every case trace a loop?** Here, no. A hint traces the shortest revealing walk,
+  which may run from post to post. About one hike in 40, such as hike 38, and one trek in 100 get
+  only those. Loops could come first, at the price of longer sums.
 
 ## Rules that must always hold
 1. Any round trip ends at the height where it began.
@@ -24,7 +32,8 @@
 - From stroll to trek, a case has 6, 9, 12 or 16 junctions, 2 to 5 sceneries and at least 1 to 4
   deceptive roads. The two larger levels have two posts. Trek gives three balls, and the others two.
 - No two sceneries of a case have the same tilt. The player isn't told so, and never needs to know.
-- The hints' method needs every ball in the worst case. On some treks, more algebra saves one or two.
+- No road truly rises or falls by more than 3. The player isn't told that either.
+- The hints' method needs every ball in the worst case.
 - `m`, `r`, `w`, `q` and `?` are short for `map`, `roll`, `walk`, `quit` and `help`, and `exit` quits
   too. `hint` has no short form, since H is a junction.
 - Rolling on the same road again is free.
@@ -33,6 +42,7 @@
   it judges nothing.
 - Hints, fetched balls and wrong answers are counted, and reported when the case is solved.
 - Tilts that the player notes aren't part of the answer. Hints skip one that's right and deducible.
+  They correct a wrong one only once they've settled every tilt, and while a height is left to mend.
 - A posted height can't be overwritten. Other heights are entered from 0 to 99, and every true
   height is in that range.
 - After `reveal` or a right answer, the case can be looked at but not played. `new` starts another at

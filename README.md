@@ -37,7 +37,8 @@ nothing of a call that crashes or never ends.
 
 - The true rises around any loop add up to zero, and every road looks like its true rise plus the one
   tilt of its scenery.
-- Posted heights and rolled balls agree with the true heights.
+- Posted heights and rolled balls agree with the true heights. Your sheet always has the posted
+  heights, and each entry is checked so that it can't overwrite one.
 - You never have to guess. For every case that's offered, there's a way to roll your balls after
   which only one set of heights and tilts is possible, whatever the balls show. This is checked each
   time a case is made, by a planner that's proved to accept no plan that needs luck. src/fairness.stet
@@ -46,9 +47,14 @@ nothing of a call that crashes or never ends.
   These too are checked each time a case is made.
 - The equations, ranges, tilts and heights that a hint is worded from are true. They're as true of
   any other land that you can't yet rule out, so they give nothing away. A roll that a hint advises
-  begins a plan that needs no luck, though after a wasted ball it may need more than you have left.
+  begins a plan that needs no luck, and no more balls than the level gives. That may be more than
+  you have left, and the roll isn't always the best one.
+- A hint corrects a note or an accusation only if it's wrong, and "Everything adds up" comes only
+  when your answer is right.
 - An answer is accepted exactly when every height is right and just the deceptive roads are accused.
-  The answer that `reveal` shows is right by the same rule, and has the true tilts.
+  A wrong one is blamed on the roads exactly when every height is right. The answer that `reveal`
+  shows is right by the same rule, and has the true tilts. Nothing but those two closes a case.
+- A roll, a fetch, a hint or a check leaves your heights, notes and accusations as they were.
 - A line that's refused changes nothing, and nor do `map`, `walk`, `help` and `rules`. Only `new`
   changes a closed case.
 - A ball is spent only by the first roll on a road. Each hint, fetched ball and wrong answer that the
@@ -58,13 +64,13 @@ nothing of a call that crashes or never ends.
 - That the search for a case ends. It takes a few hundredths of a second on average at the top level.
 - That a level and a number always give the same case. Fourteen cases of each level are pinned.
 - Each level's size, sceneries, posts and balls, and that the hints' method needs every ball.
-- That there's always a next hint, that following the hints finishes a case, even after wasted balls
-  and wrong entries, and that "Everything adds up" comes only when it does. If a hint found no plan
-  for its roll, the program would stop.
+- That there's always a next hint, and that following the hints finishes a case, even after wasted
+  balls and wrong entries. If a hint found no plan for its roll, or no road to a height that's
+  missing, the program would stop.
 - That following the hints from the start needs no fetched ball, and that a hint warns you when one
   may be needed.
-- Reading your lines: which are mistakes, what the others mean, and that every height from 0 to 99
-  can be entered.
+- Reading your lines: which are mistakes, what the others mean, that an entry is written just where
+  you asked, and that every height from 0 to 99 can be entered.
 - All drawing and wording, including the record at the end. On sample cases of each level, the tests
   read the map back, and check what's said of each ball, and each fact in a hint, against the truth.
 
