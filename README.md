@@ -53,7 +53,7 @@ nothing of a call that crashes or never ends.
   when your answer is right.
 - An answer is accepted exactly when every height is right and just the deceptive roads are accused.
   A wrong one is blamed on the roads exactly when every height is right. The answer that `reveal`
-  shows is right by the same rule, and has the true tilts. Nothing but those two closes a case.
+  shows is right by the same rule, and has the true tilts. Only `check` and `reveal` close a case.
 - A roll, a fetch, a hint or a check leaves your heights, notes and accusations as they were.
 - A line that's refused changes nothing, and nor do `map`, `walk`, `help` and `rules`. Only `new`
   changes a closed case.

@@ -30,11 +30,7 @@ pub type Game {
   // There's no way to win but by handing in an answer.
   claim every method except [check, give_up] { @status == old @status }
   // What the player has written stays until they change it or give up.
-  claim every method except [write, give_up] {
-    @sheet.heights == old @sheet.heights
-      and @sheet.tilts == old @sheet.tilts
-      and @sheet.accused == old @sheet.accused
-  }
+  claim every method except [write, give_up] { @sheet.has_same_entries(old @sheet) }
 
 pub type Status = open | solved | given_up
 pub type Refusal = no_balls_left | balls_in_hand | case_closed

@@ -29,14 +29,19 @@ pub fn Session.answer(edit self, line: [u8], fresh_number: Number) -> Reply {
   // Nor does a command that's refused, even while the refusal is being explained.
   claim if Session.obey failed _ { identical(self, old self) }
 
-  // These are the only commands that may change anything, and when.
+  // What each command has to leave alone. Only `new` may change a closed case.
   claim if commands.parse(line, old @game.sheet.map) succeeds {
-    asked = commands.parse(line, old @game.sheet.map)
-    identical(self, old self) or match asked {
-      :map | :help | :rules | :walk(_) => false
+    (was_open, is_open) = (old @game.status is :open, @game.status is :open)
+    keeps_rolls = @game.sheet.rolls == old @game.sheet.rolls
+    keeps_entries = @game.sheet.has_same_entries(old @game.sheet)
+    identical(self, old self) or match commands.parse(line, old @game.sheet.map) {
+      :map | :help | :rules | :walk(_) | :quit => false
+      :roll(_) => was_open and is_open and keeps_entries
+      :fetch | :hint => was_open and is_open and keeps_rolls and keeps_entries
+      :write(_) => was_open and is_open and keeps_rolls
+      :check => was_open and keeps_rolls and keeps_entries
+      :reveal_answer => was_open and keeps_rolls
       :new_case(_, _) => true
-      :roll(_) => old @game.status is :open
-      else => old @game.status is :open and @game.sheet.rolls == old @game.sheet.rolls
     }
   }
 

@@ -22,6 +22,10 @@ pub spec fn Sheet.shows_posts(self) -> Bool {
   every post in @map.posts { @heights.get(post.junction) == some(some(post.height)) }
 }
 
+pub spec fn Sheet.has_same_entries(self, other: Sheet) -> Bool {
+  @heights == other.heights and @tilts == other.tilts and @accused == other.accused
+}
+
 pub fn Sheet.new(map: RoadMap) -> Sheet {
   Sheet {
     map,
