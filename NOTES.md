@@ -1,22 +1,11 @@
 # Notes
 
 ## Open questions about the spec
-- **Which way does a tilt lean?** An error in a slope changes sign when you turn round. Here every
-  road has an arrow, east or south, and a scenery adds its tilt to each of its roads along the arrow.
-- **Is a level road deceptive if it looks sloped, or a sloped one if it looks level?** Here, no. A
-  road is deceptive only if a ball on it seems to roll uphill.
-- **How can directions settle exact heights?** Heights and tilts are whole metres, and the player is
-  told that each tilt is from -4 to +4.
-- **What does "the available ball rolls" mean?** Here it's a few balls, for roads that the player
-  picks. "Enough" is read strictly: there's a way to pick that works whatever the balls then show.
 - **Should the hints use all that the loops reveal?** Here they use an equation only once it comes
   down to one tilt, or to the gap between two. On about a fifth of treks, harder algebra saves balls,
   and a hint may advise a roll whose outcome is already fixed, or a fetch that isn't needed. A few,
   such as trek 95, need no ball at all. Hints could teach that algebra, or those treks could be left
   out, which would change what their numbers mean.
-- **Must some hint in every case trace a loop?** Here, no. A hint traces the shortest revealing walk,
-  which may run from post to post. About one hike in 40, such as hike 38, and one trek in 100 get
-  only those. Loops could come first, at the price of longer sums.
 
 ## Rules that must always hold
 1. Any round trip ends at the height where it began.
@@ -28,6 +17,15 @@
 7. A mistyped line costs me nothing.
 
 ## Other rules that a player would notice
+- Every road has an arrow, east or south, and a scenery adds its tilt to each of its roads along the
+  arrow.
+- A road is deceptive only if a ball on it seems to roll uphill. One that's level, or that looks
+  level, isn't.
+- Heights and tilts are whole metres, and the player is told that each tilt is from -4 to +4.
+- The player picks the roads for the balls. They're enough in the strict sense: there's a way to pick
+  that works whatever the balls then show.
+- A case needn't have a hint that traces a loop. A shorter walk between posts serves as well, as on
+  hike 38.
 - A level and a case number always give the same case. Nothing is saved between runs.
 - From stroll to trek, a case has 6, 9, 12 or 16 junctions, 2 to 5 sceneries and at least 1 to 4
   deceptive roads. The two larger levels have two posts. Trek gives three balls, and the others two.
