@@ -407,3 +407,13 @@ test "any jumble of the game's words is obeyed, or else changes nothing" (
     _ = commands.parse(line, valley_map()) catch _ { expect session == before }
   }
 }
+
+test "the long sum on trek 119 goes on to a second line" {
+  var session = Session(:trek, 119)
+  :say(reply) = session.answer("walk LHGCBAEFJNO", 77) else panic("a walk doesn't end the game")
+  expect reply.lines().filter(line => line.size > 80) == []
+  expect reply.lines()[10..12] == [
+    "  In all   looks +12   truly +12 - 3 x pines + walls - 2 x crags + 3 x heath",
+    "                             + dunes",
+  ]
+}
