@@ -7,7 +7,7 @@ const sceneries: List<Text> = ["pines", "walls", "crags", "heath", "dunes"]
 
 pub fn expect_true(hint: Str, case: Case) {
   var reader = Reader { case }, prose = ""
-  for line in hint.lines() {
+  for line in with_sums_rejoined(hint) {
     if not line.starts_with(" ") {
       prose.add("{line} ")
     } else if line.contains("looks") {
@@ -18,6 +18,27 @@ pub fn expect_true(hint: Str, case: Case) {
   for sentence in prose.split('.') {
     if not sentence.is_blank() { reader.read_sentence(words_of(sentence)) }
   }
+}
+
+// Every line has to fit in 80 columns. A sum may go on to an indented line, but only between terms,
+// and only if the next term wouldn't have fitted.
+fn with_sums_rejoined(hint: Str) -> List<Text> {
+  var lines = List<Text>(), width_above = 0
+  for line in hint.lines() {
+    expect line.size <= 80
+    said = words_of(line)
+    if line.starts_with(" ") and said is ["+" | "-", ..] {
+      term = said.first_items(if said.get(2) == "x" { 4 } else { 2 })
+      expect sceneries.has(term[term.size - 1]) and width_above + 1 + term.join(" ").size > 80
+      lines[lines.size - 1].add(line)
+    } else {
+      lines.push(line)
+    }
+
+    width_above = line.size
+  }
+
+  lines
 }
 
 fn words_of(text: Str) -> List<Text> { text.replace(",", " ,").words().map(word => copy word) }
@@ -62,6 +83,9 @@ fn Reader.read_sentence(edit self, said: [Text]) {
       expect number(rise) == @rise_so_far
       @read_facts(said[10..])
     }
+    ["A", "round", "trip", "truly", "rises", rise]
+      | ["By", "the", "posts", ",", "it", "truly", "rises", rise] =>
+        expect number(rise) == @rise_so_far
     ["You", "already", "know", "that", ..] => @read_facts(said[4..])
     ["That", "means", ..] => @read_facts(said[2..])
     ["With", "all", "that's", "known", "so", "far", ",", ..] => @read_facts(said[7..])
@@ -100,6 +124,7 @@ fn Reader.read_sentence(edit self, said: [Text]) {
 }
 
 const states_no_fact: List<Text> = [
+  "The tilts cancel out, so this walk says nothing about them",
   "Settle either, and you have both",
   "No loop adds anything simple now, so it's time for a ball",
   "You may have to fetch a ball before you're done",

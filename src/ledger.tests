@@ -1,3 +1,6 @@
+import random
+import ./cases { Case, Level }
+import ./fact_check
 import ./samples { valley_map }
 
 test "a loop is added up to an equation" {
@@ -19,4 +22,14 @@ test "a walk between posts is compared with their heights" {
 test "other walks lead to no equation" {
   expect describe(valley_map(), [0, 1]).ends_with("In all   looks  +2   truly +2 - pines")
   expect describe(valley_map(), [0, 1, 0]).contains("The tilts cancel out")
+}
+
+test "a walk of any length is added up truly, on lines that fit on the screen" {
+  case = Case(each(Level.all), each(119..=121))
+  var rng = random.new(1), stops: List<Size> = [0]
+  for _ in 0..300 {
+    next = case.map.neighbors(stops[stops.size - 1])
+    stops.push(next[rng.below(next.size)])
+    fact_check.expect_true(describe(case.map, stops), case)
+  }
 }
