@@ -34,6 +34,8 @@
 - The hints' method needs every ball in the worst case.
 - `m`, `r`, `w`, `q` and `?` are short for `map`, `roll`, `walk`, `quit` and `help`, and `exit` quits
   too. `hint` has no short form, since H is a junction.
+- A walk's "In all" sum that doesn't fit in 80 columns goes on to another line, indented, and broken
+  between terms.
 - Rolling on the same road again is free.
 - A player with no balls left can `fetch` one, so a wasted ball never makes a case unsolvable.
 - `check` says whether the heights or the roads are wrong, but not which ones. With a blank junction

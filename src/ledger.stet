@@ -1,19 +1,19 @@
 // Sets a walk out road by road, and adds it up.
+import ./equations { Equation }
 import ./land { RoadMap }
 import ./walks { Clue, Leg, clue_from, equation_of, legs_of }
 import ./words { paragraph, signed }
+
+const screen_width = 80
 
 // The stops have to be joined by roads.
 pub fn describe(map: RoadMap, stops: [Size]) -> Text {
   legs = legs_of(map, stops) else panic("a walk keeps to the roads")
   var lines = legs.map(leg => {
-    row("{words.junction(leg.from)} to {words.junction(leg.to)}", leg.looks, true_rise(leg))
+    row_start("{words.junction(leg.from)} to {words.junction(leg.to)}", leg.looks) + true_rise(leg)
   })
 
-  sum = equation_of(legs, 0, map.scenery_count)
-  lines.push(
-    row("In all", sum.total, signed(sum.total) + terms(sum.weights.map(weight => -weight)))
-  )
+  lines.append(total_rows(equation_of(legs, 0, map.scenery_count)))
   if clue_from(map, stops) is some(clue) { lines.push(paragraph(conclusion(clue))) }
   lines.join("\n")
 }
@@ -21,8 +21,24 @@ pub fn describe(map: RoadMap, stops: [Size]) -> Text {
 // As in "+2 - pines".
 pub fn true_rise(leg: Leg) -> Text { signed(leg.looks) + term(-leg.direction, leg.scenery) }
 
-fn row(name: Str, looks: Int, truly: Str) -> Text {
-  "  {name}   looks {signed(looks).pad_start(3)}   truly {truly}"
+fn row_start(name: Str, looks: Int) -> Text {
+  "  {name}   looks {signed(looks).pad_start(3)}   truly "
+}
+
+// A sum that's too wide for the screen goes on below where it began.
+fn total_rows(sum: Equation) -> List<Text> {
+  start = row_start("In all", sum.total)
+  var rows = List<Text>(), row = start + signed(sum.total)
+  for next in terms(sum.weights.map(weight => -weight)) {
+    if row.size + next.size <= screen_width {
+      row.add(next)
+    } else {
+      rows.push(row)
+      row = " ".repeat(start.size) + next.trim_start()
+    }
+  }
+
+  rows + [row]
 }
 
 fn conclusion(clue: Clue) -> Text {
@@ -37,12 +53,12 @@ fn conclusion(clue: Clue) -> Text {
     else return "{reason}. The tilts cancel out, so this walk says nothing about them."
 
   // The equation is turned round if need be, so that it doesn't begin with a minus.
-  left = terms(weights.map(weight => weight * first.sign()))
+  left = terms(weights.map(weight => weight * first.sign())).join("")
   "{reason}, so {left.trim_prefix(" + ")} = {signed(total * first.sign())}."
 }
 
-fn terms(weights: [Int]) -> Text {
-  List.filled_by(weights.size, scenery => term(weights[scenery], scenery)).join("")
+fn terms(weights: [Int]) -> List<Text> {
+  List.filled_by(weights.size, scenery => term(weights[scenery], scenery))
 }
 
 fn term(weight: Int, scenery: Size) -> Text {
