@@ -417,3 +417,19 @@ test "the long sum on trek 119 goes on to a second line" {
     "                             + dunes",
   ]
 }
+
+test "the hints finish trek 95 without a ball, whether or not any are left" {
+  (lines, balls_left) = each(("", 3), ("roll fg; roll gk; roll ij", 0))
+  var session = Session(:trek, 95)
+  for line in lines.split(';') { _ = session.type_line(line) }
+  expect session.follow_hints().starts_with("Solved!")
+  expect (session.game.balls_left(), session.game.balls_fetched) == (balls_left, 0)
+}
+
+test "the hints finish trek 27 with one ball on NO, even if it's the last" {
+  (lines, rolled) = each(("", "NO"), ("roll ei; roll gk", "EI GK NO"))
+  var session = Session(:trek, 27)
+  for line in lines.split(';') { _ = session.type_line(line) }
+  expect session.follow_hints().starts_with("Solved!")
+  expect session.game.sheet.rolls.map(roll => words.road(roll.road)).join(" ") == rolled
+}
