@@ -1,45 +1,5 @@
-// The model here is written from the spec's words, and calls nothing of the solver's. It tries
-// every choice of tilts, and every way to use the balls.
-import ./land { Road }
+import ./model { can_tell_apart, possible_lands }
 import ./samples { valley, valley_map }
-
-// The heights that these tilts would give, or none if a loop or a post then disagrees.
-fn model_heights(map: RoadMap, tilts: [Int]) -> List<Int>? {
-  var heights: List<Int?> = List.filled(map.junction_count, none)
-  for post in map.posts { heights[post.junction] = post.height }
-  loop {
-    is_last_pass = not heights.has(none)
-    for road in map.roads {
-      rise = road.looks - tilts[road.scenery]
-      match (heights[road.from], heights[road.to]) {
-        (some(from), some(to)) => if to - from != rise { return none }
-        (some(from), none) => heights[road.to] = from + rise
-        (none, some(to)) => heights[road.from] = to - rise
-        (none, none) => {}
-      }
-    }
-
-    if is_last_pass { return heights.filter_map(height => height) }
-  }
-}
-
-fn possible_lands(map: RoadMap) -> List<Land> {
-  var possible = List<Land>()
-  for code in 0..9.pow(map.scenery_count) {
-    tilts = List.filled_by(map.scenery_count, place => code / 9.pow(place) % 9 - 4)
-    if model_heights(map, tilts) is some(heights) { possible.push(Land { heights, tilts }) }
-  }
-
-  possible
-}
-
-fn can_tell_apart(possible: [List<Int>], roads: [Road], balls: Int) -> Bool {
-  possible.size <= 1
-    or (balls > 0 and roads.any(road => [-1, 0, 1].all(sign => {
-      left = possible.filter(heights => (heights[road.to] - heights[road.from]).sign() == sign)
-      left.size < possible.size and can_tell_apart(left, roads, balls - 1)
-    })))
-}
 
 fn expect_fair(case: Case) {
   possible = possible_lands(case.map).map(land => land.heights)

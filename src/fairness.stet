@@ -16,6 +16,15 @@ pub spec fn leaves_no_doubt(map: RoadMap, rolls: [Roll]) -> Bool {
   }
 }
 
+// Whether a ball on this road would do the same on every land that could be the truth.
+pub spec fn is_foregone(road: Road, map: RoadMap, rolls: [Roll]) -> Bool {
+  any slope: Slope {
+    every land: Land {
+      if could_be(land, map, rolls) { land.shows(Roll { road, slope }) }
+    }
+  }
+}
+
 // Whether there's a way to roll this many more balls that leaves no doubt, whatever they show.
 pub spec fn is_sure(map: RoadMap, rolls: [Roll], balls: Int) -> Bool {
   decreases (balls, 1)

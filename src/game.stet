@@ -1,6 +1,6 @@
 // One case in play. It uses no ports, and leaves the wording of its answers to the session.
 import ./cases { Case }
-import ./fairness { could_be, is_sure_from }
+import ./fairness { could_be, is_foregone, is_sure, is_sure_from }
 import ./land { Land, Road, Roll }
 import ./sheet { Entry, Sheet, has_right_heights, is_right }
 import ./solver { is_sound }
@@ -93,6 +93,12 @@ pub fn Game.hint(edit self) -> Hint {
     @sheet.map.roads.has(road)
       and is_sure_from(road, @sheet.map, @sheet.rolls, needed)
       and needed <= @case.level.balls
+  }
+
+  // No plan is sure with fewer balls, and the player can't already know what this one will show.
+  claim if result is :roll(road, needed, _) {
+    not is_foregone(road, @sheet.map, @sheet.rolls)
+      and every fewer in 0..needed { not is_sure(@sheet.map, @sheet.rolls, fewer) }
   }
 
   claim if result is :climb(_, answer) | :fix_road(_, answer) { answer == @case.land }

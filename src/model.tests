@@ -1,0 +1,54 @@
+// The model here is written from the spec's words, and calls nothing of the solver's. It tries
+// every choice of tilts, and every way to use the balls.
+import ./land { Land, Road, RoadMap, Roll }
+
+// The heights that these tilts would give, or none if a loop or a post then disagrees.
+fn model_heights(map: RoadMap, tilts: [Int]) -> List<Int>? {
+  var heights: List<Int?> = List.filled(map.junction_count, none)
+  for post in map.posts { heights[post.junction] = post.height }
+  loop {
+    is_last_pass = not heights.has(none)
+    for road in map.roads {
+      rise = road.looks - tilts[road.scenery]
+      match (heights[road.from], heights[road.to]) {
+        (some(from), some(to)) => if to - from != rise { return none }
+        (some(from), none) => heights[road.to] = from + rise
+        (none, some(to)) => heights[road.from] = to - rise
+        (none, none) => {}
+      }
+    }
+
+    if is_last_pass { return heights.filter_map(height => height) }
+  }
+}
+
+pub fn possible_lands(map: RoadMap) -> List<Land> {
+  var possible = List<Land>()
+  for code in 0..9.pow(map.scenery_count) {
+    tilts = List.filled_by(map.scenery_count, place => code / 9.pow(place) % 9 - 4)
+    if model_heights(map, tilts) is some(heights) { possible.push(Land { heights, tilts }) }
+  }
+
+  possible
+}
+
+pub fn agrees_with(land: Land, roll: Roll) -> Bool {
+  rise = land.heights[roll.road.to] - land.heights[roll.road.from]
+  match roll.slope {
+    :falls => rise < 0
+    :level => rise == 0
+    :climbs => rise > 0
+  }
+}
+
+pub fn can_tell_apart(possible: [List<Int>], roads: [Road], balls: Int) -> Bool {
+  possible.size <= 1 or roads.any(road => can_tell_apart_from(road, possible, roads, balls))
+}
+
+// The same, if the first ball is rolled on this road. It has to tell something, whatever it shows.
+pub fn can_tell_apart_from(road: Road, possible: [List<Int>], roads: [Road], balls: Int) -> Bool {
+  balls > 0 and [-1, 0, 1].all(sign => {
+    left = possible.filter(heights => (heights[road.to] - heights[road.from]).sign() == sign)
+    left.size < possible.size and can_tell_apart(left, roads, balls - 1)
+  })
+}
