@@ -41,6 +41,33 @@ pub fn Notebook.is_settled(self) -> Bool { @ranges.all(range => range.is_settled
 // This only happens to a notebook that supposes a roll which can't happen.
 pub fn Notebook.is_impossible(self) -> Bool { @ranges.any(range => range.low > range.high) }
 
+// Every choice of tilts that keeps to the ranges and the ties.
+pub fn Notebook.choices(self) -> List<List<Int>> {
+  claim every tilts: List<Int> {
+    if @allows(tilts) { result.has(tilts) }
+  }
+
+  @choices_for_first(@ranges.size)
+}
+
+fn Notebook.choices_for_first(self, count: Size) -> List<List<Int>> {
+  require count <= @ranges.size
+  claim every tilts: List<Int> {
+    if @allows(tilts) { result.has(tilts[..count]) }
+  }
+
+  if count == 0 { return [[]] }
+  @choices_for_first(count - 1).flat_map(chosen => @next_tilts(chosen).map(tilt => chosen + [tilt]))
+}
+
+// What the next scenery's tilt can be, once those before it have been chosen.
+fn Notebook.next_tilts(self, chosen: [Int]) -> List<Int> {
+  range = @ranges[chosen.size]
+  first = @first_tied_to(chosen.size)
+  if first < chosen.size { return [range.low + chosen[first] - @ranges[first].low] }
+  List.filled_by(range.high - range.low + 1, step => range.low + step)
+}
+
 pub fn Notebook.with_finding(self, finding: Finding) -> Notebook {
   // A true finding never rules out the truth.
   claim every tilts: List<Int> {

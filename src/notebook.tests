@@ -43,3 +43,8 @@ test "a notebook implies or refutes an equation only if nothing in it is left op
 
   expect verdicts == [(true, false), (false, true), (false, false)]
 }
+
+test "the choices of tilts keep to the ranges and the ties" {
+  known = three_sceneries().with_finding(:apart(0, 2, 7)).with_finding(:between(1, 0, 1))
+  expect known.choices() == [[3, 0, -4], [3, 1, -4], [4, 0, -3], [4, 1, -3]]
+}

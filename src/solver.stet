@@ -1,6 +1,6 @@
 // Works a case out as a player could, from the map and the rolls alone.
 import ./fairness { could_be }
-import ./land { Land, RoadMap, Roll }
+import ./land { Land, Road, RoadMap, Roll, max_tilt }
 import ./notebook { Notebook, read_roll }
 import ./walks { Clue, all_clues }
 
@@ -46,6 +46,7 @@ pub spec fn tilts_settle_heights(map: RoadMap) -> Bool {
   }
 }
 
+// What the rolls and the simple walks say about the tilts. A harder walk may say more.
 pub fn deduce(map: RoadMap, rolls: [Roll]) -> Notebook {
   claim is_sound(result, map, rolls)
 
@@ -55,7 +56,7 @@ pub fn deduce(map: RoadMap, rolls: [Roll]) -> Notebook {
   follow_clues(known, all_clues(map))
 }
 
-// Returns the only land that agrees with the map and the rolls, or none if they don't settle it.
+// Returns the only land that agrees with the map and the rolls, or none if `deduce` can't tell.
 pub fn solve(map: RoadMap, rolls: [Roll]) -> Land? {
   claim if result is some(answer) {
     every land: Land {
@@ -69,6 +70,41 @@ pub fn solve(map: RoadMap, rolls: [Roll]) -> Land? {
   if not known.is_settled() { return none }
   tilts = known.ranges.map(range => range.low)
   Land { heights: try heights_from(map, tilts), tilts }
+}
+
+// Whether these are all the lands that could be the truth, and no others.
+pub spec fn are_possible(lands: [Land], map: RoadMap, rolls: [Roll]) -> Bool {
+  every land in lands { could_be(land, map, rolls) } and every land: Land {
+    if could_be(land, map, rolls) { lands.has(land) }
+  }
+}
+
+// The lands that no reasoning can rule out, however hard it is.
+pub fn possible_lands(map: RoadMap, rolls: [Roll]) -> List<Land> {
+  claim are_possible(result, map, rolls)
+
+  deduce(map, rolls)
+    .choices()
+    .map(tilts => Land {
+      heights: heights_from(map, tilts) else panic("every junction is joined to a post"),
+      tilts,
+    })
+    .filter(land => agrees_with(land, map, rolls))
+}
+
+fn agrees_with(land: Land, map: RoadMap, rolls: [Roll]) -> Bool {
+  claim result == could_be(land, map, rolls)
+
+  land.heights.size == map.junction_count
+    and land.tilts.size == map.scenery_count
+    and land.tilts.all(tilt => -max_tilt <= tilt <= max_tilt)
+    and map.roads.all(road => looks_right(road, land))
+    and map.posts.all(post => land.heights[post.junction] == post.height)
+    and rolls.all(roll => looks_right(roll.road, land) and land.roll(roll.road) == roll)
+}
+
+fn looks_right(road: Road, land: Land) -> Bool {
+  road.looks == road.true_rise(land.heights) + land.tilts[road.scenery]
 }
 
 // Carries the posted heights along the roads. Returns none if a junction is cut off from the posts.

@@ -22,3 +22,10 @@ test "with no post, knowing every tilt doesn't give a height" {
   expect deduce(valley_map(posted: []), rolls).is_settled()
   expect solve(valley_map(posted: []), rolls) is none
 }
+
+test "the valley's map allows five lands, and a ball leaves two" {
+  tilts = possible_lands(valley_map(), []).map(land => land.tilts)
+  expect tilts == [[0, -4], [1, -3], [2, -2], [3, -1], [4, 0]]
+  expect possible_lands(valley_map(), [valley().roll(valley_road(0, 1))]) is [first, _]
+    and first == valley()
+}

@@ -6,7 +6,7 @@ import ./land { Land, Road, Roll }
 import ./notebook { Notebook, read_roll }
 import ./planner { Planner }
 import ./sheet { Sheet, has_right_heights, is_right }
-import ./solver { deduce, is_sound, revealing_clue, solve, tilts_settle_heights }
+import ./solver { is_sound, possible_lands, revealing_clue, tilts_settle_heights }
 import ./walks { Clue, Leg, all_clues, leg_between }
 
 pub type Hint =
@@ -77,9 +77,9 @@ pub fn Tutor.hint(edit self, sheet: Sheet, most_balls: Int) -> Hint {
     sheet.map.roads.has(road) and is_sure_from(road, sheet.map, sheet.rolls, needed)
   }
 
-  @told = with_sound_notes(@told, sheet)
-  answer = solve(sheet.map, sheet.rolls)
-  if answer is some(land) and (@told.is_settled() or next_climb(sheet, land) is none) {
+  lands = possible_lands(sheet.map, sheet.rolls)
+  @told = with_sound_notes(@told, sheet.tilts, lands)
+  if lands is [land] and (@told.is_settled() or next_climb(sheet, land) is none) {
     return finishing_hint(sheet, land)
   }
 
@@ -106,16 +106,14 @@ pub fn Tutor.hint(edit self, sheet: Sheet, most_balls: Int) -> Hint {
 }
 
 // A tilt that the player has deduced needs no explaining. One that's only a lucky guess is ignored.
-fn with_sound_notes(take told: Notebook, sheet: Sheet) -> Notebook {
-  claim every land: Land {
-    if could_be(land, sheet.map, sheet.rolls) and (old told).allows(land.tilts) {
-      result.allows(land.tilts)
-    }
+fn with_sound_notes(take told: Notebook, notes: [Int?], lands: [Land]) -> Notebook {
+  claim every land in lands {
+    if (old told).allows(land.tilts) { result.allows(land.tilts) }
   }
 
-  for scenery, range in deduce(sheet.map, sheet.rolls).ranges {
-    if range.is_settled() and sheet.tilts[scenery] == range.low {
-      told = told.with_finding(:between(scenery, range.low, range.high))
+  for scenery, note in notes {
+    if note is some(tilt) and lands.all(land => land.tilts[scenery] == tilt) {
+      told = told.with_finding(:between(scenery, tilt, tilt))
     }
   }
 

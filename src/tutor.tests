@@ -1,3 +1,4 @@
+import ./cases { Case }
 import ./samples { valley, valley_map, valley_road }
 
 fn settled_sheet() -> Sheet {
@@ -38,4 +39,10 @@ test "with every height right, only the roads are left" {
   expect first_hint(sheet) == :fix_road(valley_road(3, 4), valley())
   sheet.accused = [valley_road(0, 1)]
   expect first_hint(sheet) == :hand_in
+}
+
+test "tilts that take a harder walk to deduce are skipped too, if they're right" {
+  sheet = Sheet(Case(:trek, 95).map)
+  expect first_hint(Sheet { ..sheet, tilts: [1, -3, -1, 4, -4] }) is :climb(_, _)
+  expect first_hint(Sheet { ..sheet, tilts: [2, -4, 0, 3, -4] }) is :trace(_)
 }
