@@ -18,6 +18,24 @@ pub spec fn Equation.excess(self, tilts: [Int]) -> Int {
   weighted_sum(@weights, tilts, @weights.size) - @total
 }
 
+pub fn Equation.is_met_by(self, tilts: [Int]) -> Bool {
+  claim if tilts.size == @weights.size { result == @holds(tilts) }
+
+  var sum = 0
+  for scenery, weight in @weights {
+    invariant sum == weighted_sum(@weights, tilts, scenery)
+
+    sum += weight * tilts[scenery]
+  }
+
+  sum == @total
+}
+
+// The sceneries whose tilts don't cancel out.
+pub fn Equation.sceneries(self) -> List<Size> {
+  List.filled_by(@weights.size, scenery => Size(scenery)).filter(at => @weights[at] != 0)
+}
+
 // The equation 0 = 0.
 pub fn Equation.empty(scenery_count: Size) -> Equation {
   claim result.weights.size == scenery_count

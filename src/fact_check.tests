@@ -48,6 +48,8 @@ type Reader {
   here: Size = 0,  // The junction that "from there" means.
   looks_so_far: Int = 0,
   rise_so_far: Int = 0,
+  ranges: List<(Text, Int, Int)> = [],  // Those that the hint has recalled.
+  fitting: List<Text> = [],             // The choices within them that fit its equations so far.
 }
 
 // One line of a walk that's being added up.
@@ -86,7 +88,20 @@ fn Reader.read_sentence(edit self, said: [Text]) {
     ["A", "round", "trip", "truly", "rises", rise]
       | ["By", "the", "posts", ",", "it", "truly", "rises", rise] =>
         expect number(rise) == @rise_so_far
-    ["You", "already", "know", "that", ..] => @read_facts(said[4..])
+    ["You", "already", "know", "that", ..] => {
+      @read_facts(said[4..])
+      for fact in said[4..].split_where(word => word == "," or word == "and") {
+        if fact is [name, "is", "from", low, "to", high] {
+          @ranges.push((name, number(low), number(high)))
+        }
+      }
+    }
+    ["That", "leaves", ..] => {
+      @fitting = pairs_within(@ranges)
+      @read_harder_equation(said[2..])
+    }
+    ["In", "whole", "numbers", ",", "that", "fits", "only", ..] =>
+      expect said[7..].join(" ") == @fitting.join(" , or ")
     ["That", "means", ..] => @read_facts(said[2..])
     ["With", "all", "that's", "known", "so", "far", ",", ..] => @read_facts(said[7..])
     ["So", "far", ",", ..] => @read_facts(said[3..])
@@ -131,6 +146,32 @@ const states_no_fact: List<Text> = [
   "Everything adds up",
   "Type check",
 ]
+
+// Each is written as "pines -1 with walls +4".
+fn pairs_within(ranges: [(Text, Int, Int)]) -> List<Text> {
+  each_tilt = ranges.map(((name, low, high)) => List.filled_by(high - low + 1, step => {
+    "{name} {if low + step > 0 { "+" } else { "" }}{low + step}"
+  }))
+
+  [firsts, seconds] = each_tilt else panic("a harder walk comes down to two tilts")
+  firsts.flat_map(first => seconds.map(second => "{first} with {second}"))
+}
+
+// Tries each pair in the equation, as a player would by hand, and keeps those that fit.
+fn Reader.read_harder_equation(edit self, equation: [Text]) {
+  @read_facts(equation)
+  at = equation.find("=") else panic("an equation has two sides")
+  @fitting = @fitting.filter(pair => {
+    chosen = words_of(pair)
+    filled = equation.map(word => if chosen.find(word) is some(name) and sceneries.has(word) {
+      chosen[name + 1]
+    } else {
+      word
+    })
+
+    @value(filled[..at]) == @value(filled[at + 1..])
+  })
+}
 
 fn Reader.read_truth_of_road(self, road: Str, said: [Text]) {
   match said {

@@ -5,6 +5,7 @@ import ./land { Land, Road, Roll }
 import ./ledger
 import ./notebook { Notebook }
 import ./sheet { Sheet }
+import ./trials { Trial }
 import ./tutor { Hint }
 import ./walks { Clue, Leg }
 import ./words { junction, listed, paragraph, scenery, signed }
@@ -15,6 +16,10 @@ pub fn describe(hint: Hint, sheet: Sheet, balls_left: Size) -> Text {
     :work_out(clue, finding, before, after) => {
       reasoning = work_out(clue, finding, before, after)
       "{ledger.describe(sheet.map, clue.stops)}\n{paragraph(reasoning)}"
+    }
+    :try_tilts(trial, before, after) => {
+      steps = try_tilts(trial, before) + [news(before, after)]
+      "{ledger.describe(sheet.map, trial.clue.stops)}\n{paragraph(steps.join("\n"))}"
     }
     :read_ball(roll, before, after) => paragraph("{read_ball(roll)} {news(before, after)}")
     :roll(road, needed, known) => paragraph(advise_roll(road, known, needed > balls_left))
@@ -45,6 +50,24 @@ fn work_out(clue: Clue, finding: Finding, before: Notebook, after: Notebook) -> 
 
   sentences.push(news(before, after))
   sentences.join(" ")
+}
+
+fn try_tilts(trial: Trial, known: Notebook) -> List<Text> {
+  shorter = known.substituted(trial.clue.equation)
+  unknowns = shorter.sceneries()
+  facts = facts_used(trial.clue, known) + unknowns.map(index => range_of(index, known))
+  [
+    "You already know that {listed(facts)}.",
+    "That leaves {ledger.equation(shorter)}.",
+    "In whole numbers, that fits only {alternatives(trial.fits, unknowns)}.",
+  ]
+}
+
+// As in "pines -1 with walls +4, or pines 0 with walls +3".
+fn alternatives(choices: [List<Int>], unknowns: [Size]) -> Text {
+  choices
+    .map(tilts => unknowns.map(index => "{scenery(index)} {signed(tilts[index])}").join(" with "))
+    .join(", or ")
 }
 
 // What has to be put into the clue's equation to bring it down to one or two tilts.

@@ -48,13 +48,18 @@ fn conclusion(clue: Clue) -> Text {
     "By the posts, it truly rises {signed(clue.true_rise)}"
   }
 
-  (weights, total) = (clue.equation.weights, clue.equation.total)
-  first = weights.first_where(weight => weight != 0)
-    else return "{reason}. The tilts cancel out, so this walk says nothing about them."
+  if clue.equation.weights.all(weight => weight == 0) {
+    return "{reason}. The tilts cancel out, so this walk says nothing about them."
+  }
 
-  // The equation is turned round if need be, so that it doesn't begin with a minus.
-  left = terms(weights.map(weight => weight * first.sign())).join("")
-  "{reason}, so {left.trim_prefix(" + ")} = {signed(total * first.sign())}."
+  "{reason}, so {equation(clue.equation)}."
+}
+
+// As in "2 x pines - walls = +3". It's turned round if need be, so as not to begin with a minus.
+pub fn equation(of: Equation) -> Text {
+  first = of.weights.first_where(weight => weight != 0) else panic("an equation names a tilt")
+  left = terms(of.weights.map(weight => weight * first.sign())).join("")
+  "{left.trim_prefix(" + ")} = {signed(of.total * first.sign())}"
 }
 
 fn terms(weights: [Int]) -> List<Text> {

@@ -80,6 +80,23 @@ pub fn Notebook.with_finding(self, finding: Finding) -> Notebook {
   }
 }
 
+// Narrows each range to the least and the most that its tilt is in these choices.
+pub fn Notebook.narrowed_to(self, choices: [List<Int>]) -> Notebook {
+  claim every tilts in choices {
+    if @allows(tilts) { result.allows(tilts) }
+  }
+
+  var known = self
+  for scenery in 0..@ranges.size {
+    values = choices.map(tilts => tilts[scenery])
+    (some(low), some(high)) =
+      (values.min(), values.max()) else panic("the truth is always a choice")
+    known = known.with_finding(:between(scenery, low, high))
+  }
+
+  known
+}
+
 // Narrows a scenery's range, and moves the ends of those that are tied to it by as much.
 fn Notebook.narrowed(self, scenery: Size, low: Int, high: Int) -> Notebook {
   known = @ranges[scenery]

@@ -433,3 +433,42 @@ test "the hints finish trek 27 with one ball on NO, even if it's the last" {
   expect session.follow_hints().starts_with("Solved!")
   expect session.game.sheet.rolls.map(roll => words.road(roll.road)).join(" ") == rolled
 }
+
+fn Session.hints(edit self, count: Size) -> List<Text> {
+  List.filled_by(count, _ => @type_line("hint"))
+}
+
+test "a harder walk is traced, and then settles trek 95" {
+  var session = Session(:trek, 95)
+  hints = session.hints(8)
+  expect hints[6].contains("Follow the loop A-B-C-G-K-O-N-J-I-E-A,")
+  expect hints[7].contains("In all")
+    and hints[7].ends_with(
+      "You already know that crags = pines - 2, heath = walls + 7, dunes = -4, "
+        + "pines is from -2 to +4 and walls is from -4 to -3. That leaves 3 x pines - 4 x walls = +15. "
+        + "In whole numbers, that fits only pines +1 with walls -3. "
+        + "With all that's known so far, pines = +1, walls = -3, crags = -1 and heath = +4."
+    )
+}
+
+test "the hints come back to the harder walk of trek 27 after a ball, and trace it again" {
+  var session = Session(:trek, 27)
+  hints = session.hints(9)
+  expect hints[7].contains("That leaves pines + walls = +3.")
+  expect hints[7].contains("fits only pines -1 with walls +4, or pines 0 with walls +3.")
+  expect hints[8].contains("Type roll NO ")
+  expect session.type_line("roll no").contains("stays put")
+  later = session.hints(3)
+  expect later[1].cut_text("Follow ").1 == hints[6].cut_text("Follow ").1
+  expect later[2].contains("In all")
+}
+
+test "only the tilts within the known ranges are listed as fitting on trek 32" {
+  var session = Session(:trek, 32)
+
+  // Dunes are crags - 1.
+  expect session.hints(6)[5].contains("fits only crags +1 with heath -3, or crags +3 with heath 0.")
+  expect session.follow_hints().starts_with("Solved!")
+  expect session.game.sheet.rolls is [roll]
+    and words.road(roll.road) is "AB" | "BC" | "AE" | "GK" | "JK" | "NO"
+}

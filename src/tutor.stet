@@ -7,11 +7,13 @@ import ./notebook { Notebook, read_roll }
 import ./planner { Planner }
 import ./sheet { Sheet, has_right_heights, is_right }
 import ./solver { is_sound, possible_lands, revealing_clue, tilts_settle_heights }
+import ./trials { Trial, revealing_trial }
 import ./walks { Clue, Leg, all_clues, leg_between }
 
 pub type Hint =
   | trace(Clue)
   | work_out(Clue, finding: Finding, before: Notebook, after: Notebook)
+  | try_tilts(Trial, before: Notebook, after: Notebook)
   | read_ball(Roll, before: Notebook, after: Notebook)
   | roll(Road, balls_needed: Int, known: Notebook)
   | fix_note(scenery: Size, tilt: Int)
@@ -28,6 +30,8 @@ pub spec fn Hint.is_true_of(self, land: Land, sheet: Sheet) -> Bool {
       and finding.holds(tilts)
       and before.allows(tilts)
       and after.allows(tilts)
+    :try_tilts(trial, before, after) =>
+      trial.allows(tilts) and before.allows(tilts) and after.allows(tilts)
     :read_ball(roll, before, after) =>
       sheet.rolls.has(roll) and before.allows(tilts) and after.allows(tilts)
     :roll(_, _, known) => known.allows(tilts)
@@ -44,7 +48,7 @@ pub spec fn Hint.is_true_of(self, land: Land, sheet: Sheet) -> Bool {
 
 pub type Tutor {
   pub readonly told: Notebook,
-  traced: List<Size> = [],  // The walk that was last traced. The next hint about it works it out.
+  traced: List<Size> = [],  // A walk that has been traced, and not yet worked out.
 }
 
 pub fn Tutor.new(sheet: Sheet) -> Tutor {
@@ -84,12 +88,9 @@ pub fn Tutor.hint(edit self, sheet: Sheet, most_balls: Int) -> Hint {
   }
 
   before = @told
-  if revealing_clue(before, all_clues(sheet.map)) is some(clue) {
-    if @traced != clue.stops {
-      @traced = clue.stops
-      return :trace(clue)
-    }
-
+  clues = all_clues(sheet.map)
+  if revealing_clue(before, clues) is some(clue) {
+    if @begins_walk(clue) { return :trace(clue) }
     finding = before.read_equation(clue.equation) else panic("a revealing clue has a finding")
     @told = before.with_finding(finding)
     return :work_out(clue, finding, before, @told)
@@ -100,9 +101,22 @@ pub fn Tutor.hint(edit self, sheet: Sheet, most_balls: Int) -> Hint {
     return :read_ball(roll, before, @told)
   }
 
+  if revealing_trial(before, clues) is some(trial) {
+    if @begins_walk(trial.clue) { return :trace(trial.clue) }
+    @told = before.narrowed_to(trial.fits)
+    return :try_tilts(trial, before, @told)
+  }
+
   advice = Planner(sheet.map).advise(before, proof_only(sheet.rolls), most_balls)
   :roll(road, needed) = advice else panic("knowing more never makes a case need more balls")
   :roll(road, needed, before)
+}
+
+// Each use of a walk takes two hints. Counts one of them, and returns whether it's the first.
+fn Tutor.begins_walk(edit self, clue: Clue) -> Bool {
+  is_first = @traced != clue.stops
+  @traced = if is_first { clue.stops } else { [] }
+  is_first
 }
 
 // A tilt that the player has deduced needs no explaining. One that's only a lucky guess is ignored.
