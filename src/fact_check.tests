@@ -102,6 +102,12 @@ fn Reader.read_sentence(edit self, said: [Text]) {
     }
     ["In", "whole", "numbers", ",", "that", "fits", "only", ..] =>
       expect said[7..].join(" ") == @fitting.join(" , or ")
+    ["You", "also", "have", .., ",", "from", walk] => {
+      _ = @ends(walk)
+      @read_harder_equation(said[3..said.size - 3])
+    }
+    ["Together", ",", "they", "fit", "only", ..] =>
+      expect said[5..].join(" ") == @fitting.join(" , or ")
     ["That", "means", ..] => @read_facts(said[2..])
     ["With", "all", "that's", "known", "so", "far", ",", ..] => @read_facts(said[7..])
     ["So", "far", ",", ..] => @read_facts(said[3..])
@@ -141,6 +147,7 @@ fn Reader.read_sentence(edit self, said: [Text]) {
 const states_no_fact: List<Text> = [
   "The tilts cancel out, so this walk says nothing about them",
   "Settle either, and you have both",
+  "That narrows no range yet, but it will with a second walk",
   "No loop adds anything simple now, so it's time for a ball",
   "You may have to fetch a ball before you're done",
   "Everything adds up",

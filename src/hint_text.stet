@@ -5,7 +5,7 @@ import ./land { Land, Road, Roll }
 import ./ledger
 import ./notebook { Notebook }
 import ./sheet { Sheet }
-import ./trials { Trial }
+import ./trials { Step }
 import ./tutor { Hint }
 import ./walks { Clue, Leg }
 import ./words { junction, listed, paragraph, scenery, signed }
@@ -17,9 +17,9 @@ pub fn describe(hint: Hint, sheet: Sheet, balls_left: Size) -> Text {
       reasoning = work_out(clue, finding, before, after)
       "{ledger.describe(sheet.map, clue.stops)}\n{paragraph(reasoning)}"
     }
-    :try_tilts(trial, before, after) => {
-      steps = try_tilts(trial, before) + [news(before, after)]
-      "{ledger.describe(sheet.map, trial.clue.stops)}\n{paragraph(steps.join("\n"))}"
+    :try_tilts(step, before, after) => {
+      reasoning = try_tilts(step, before, after)
+      "{ledger.describe(sheet.map, step.trial.clue.stops)}\n{paragraph(reasoning)}"
     }
     :read_ball(roll, before, after) => paragraph("{read_ball(roll)} {news(before, after)}")
     :roll(road, needed, known) => paragraph(advise_roll(road, known, needed > balls_left))
@@ -52,15 +52,31 @@ fn work_out(clue: Clue, finding: Finding, before: Notebook, after: Notebook) -> 
   sentences.join(" ")
 }
 
-fn try_tilts(trial: Trial, known: Notebook) -> List<Text> {
-  shorter = known.substituted(trial.clue.equation)
+// Each sentence begins a line, which keeps the equations in one piece.
+fn try_tilts(step: Step, before: Notebook, after: Notebook) -> Text {
+  clue = step.trial.clue
+  shorter = before.substituted(clue.equation)
   unknowns = shorter.sceneries()
-  facts = facts_used(trial.clue, known) + unknowns.map(index => range_of(index, known))
-  [
+  facts = facts_used(clue, before) + unknowns.map(index => range_of(index, before))
+  var sentences: List<Text> = [
     "You already know that {listed(facts)}.",
     "That leaves {ledger.equation(shorter)}.",
-    "In whole numbers, that fits only {alternatives(trial.fits, unknowns)}.",
+    "In whole numbers, that fits only {alternatives(step.trial.fits, unknowns)}.",
   ]
+  if step.cross_check is some(check) {
+    earlier = ledger.equation(before.substituted(check.clue.equation))
+    sentences.push("You also have {earlier}, from {words.walk(check.clue.stops)}.")
+    sentences.push("Together, they fit only {alternatives(check.fits, unknowns)}.")
+  }
+
+  sentences.push(
+    if after == before {
+      copy "That narrows no range yet, but it will with a second walk."
+    } else {
+      news(before, after)
+    }
+  )
+  sentences.join("\n")
 }
 
 // As in "pines -1 with walls +4, or pines 0 with walls +3".

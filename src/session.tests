@@ -472,3 +472,40 @@ test "only the tilts within the known ranges are listed as fitting on trek 32" {
   expect session.game.sheet.rolls is [roll]
     and words.road(roll.road) is "AB" | "BC" | "AE" | "GK" | "JK" | "NO"
 }
+
+// Once the posts give the crags, the two loops say that 2 x pines - walls and 2 x pines + walls are
+// both 0. Each alone leaves the same ranges, so only the two together settle the case.
+fn crossing_session() -> Session {
+  truth = land.Land { heights: [20, 23, 20, 20, 20, 20, 20, 21, 20, 20, 20, 20], tilts: [0, 0, 1] }
+  var routes = List<land.Route>()
+  for scenery, roads in ["AB BC GH HL EI IJ", "CG GK", "AE EF FG KL CD"] {
+    for ends in roads.words() {
+      routes.push(land.Route { from: ends[0] - 'A', to: ends[1] - 'A', scenery })
+    }
+  }
+
+  case = cases.offer(:trek, 1, truth, truth.survey(4, routes, [2, 3])) else panic("it's fair")
+  Session { game: Game(case) }
+}
+
+test "two walks are used together, whether or not the first narrows a range by itself" {
+  (lines, count, first_ending) = each(
+    ("", 6, "pines is from -2 to +2."),
+    ("roll ab; roll bc", 8, "That narrows no range yet, but it will with a second walk."),
+  )
+
+  var session = crossing_session()
+  for line in lines.split(';') { _ = session.type_line(line) }
+  var follower = copy session
+  expect follower.follow_hints().starts_with("Solved!")
+  expect follower.game.sheet.rolls == session.game.sheet.rolls
+
+  hints = session.hints(count)
+  expect hints[count - 4].contains("Follow the loop G-H-L-K-G,")
+  expect hints[count - 3].ends_with(first_ending)
+  expect hints[count - 2].contains("Follow the loop A-B-C-G-F-E-A,")
+  expect hints[count - 1].ends_with(
+    "You also have 2 x pines - walls = 0, from G-H-L-K-G. Together, they fit only pines 0 with "
+      + "walls 0. With all that's known so far, pines = 0 and walls = 0."
+  )
+}

@@ -7,13 +7,13 @@ import ./notebook { Notebook, read_roll }
 import ./planner { Planner }
 import ./sheet { Sheet, has_right_heights, is_right }
 import ./solver { is_sound, possible_lands, revealing_clue, tilts_settle_heights }
-import ./trials { Trial, revealing_trial }
+import ./trials { Step, harder_step }
 import ./walks { Clue, Leg, all_clues, leg_between }
 
 pub type Hint =
   | trace(Clue)
   | work_out(Clue, finding: Finding, before: Notebook, after: Notebook)
-  | try_tilts(Trial, before: Notebook, after: Notebook)
+  | try_tilts(Step, before: Notebook, after: Notebook)
   | read_ball(Roll, before: Notebook, after: Notebook)
   | roll(Road, balls_needed: Int, known: Notebook)
   | fix_note(scenery: Size, tilt: Int)
@@ -30,8 +30,8 @@ pub spec fn Hint.is_true_of(self, land: Land, sheet: Sheet) -> Bool {
       and finding.holds(tilts)
       and before.allows(tilts)
       and after.allows(tilts)
-    :try_tilts(trial, before, after) =>
-      trial.allows(tilts) and before.allows(tilts) and after.allows(tilts)
+    :try_tilts(step, before, after) =>
+      step.allows(tilts) and before.allows(tilts) and after.allows(tilts)
     :read_ball(roll, before, after) =>
       sheet.rolls.has(roll) and before.allows(tilts) and after.allows(tilts)
     :roll(_, _, known) => known.allows(tilts)
@@ -48,7 +48,8 @@ pub spec fn Hint.is_true_of(self, land: Land, sheet: Sheet) -> Bool {
 
 pub type Tutor {
   pub readonly told: Notebook,
-  traced: List<Size> = [],  // A walk that has been traced, and not yet worked out.
+  traced: List<Size> = [],      // A walk that has been traced, and not yet worked out.
+  last_tried: List<Size> = [],  // The harder walk that was last worked out.
 }
 
 pub fn Tutor.new(sheet: Sheet) -> Tutor {
@@ -101,10 +102,11 @@ pub fn Tutor.hint(edit self, sheet: Sheet, most_balls: Int) -> Hint {
     return :read_ball(roll, before, @told)
   }
 
-  if revealing_trial(before, clues) is some(trial) {
-    if @begins_walk(trial.clue) { return :trace(trial.clue) }
-    @told = before.narrowed_to(trial.fits)
-    return :try_tilts(trial, before, @told)
+  if harder_step(before, clues, @last_tried) is some(step) {
+    if @begins_walk(step.trial.clue) { return :trace(step.trial.clue) }
+    @last_tried = step.trial.clue.stops
+    @told = before.narrowed_to(step.fits())
+    return :try_tilts(step, before, @told)
   }
 
   advice = Planner(sheet.map).advise(before, proof_only(sheet.rolls), most_balls)
