@@ -1,4 +1,5 @@
-// Chooses where to roll, so that the tilts get settled whatever the balls turn out to show.
+// Chooses where to roll, so that simple steps settle the tilts whatever the balls turn out to show.
+// Cases are picked by these plans, so a cleverer planner would change what their numbers mean.
 import ./fairness { is_sure, is_sure_from, more_balls_are_sure }
 import ./land { Road, RoadMap, Roll, Slope }
 import ./notebook { Notebook, read_roll }
@@ -10,7 +11,7 @@ pub type Advice = settled | roll(road: Road, balls_needed: Int) | not_enough_bal
 // The rolls that a notebook was made from, real or supposed. Only the claims read them.
 pub type Seen = ProofOnly<List<Roll>>
 
-fn and_then(seen: Seen, roll: Roll) -> Seen { proof_only(seen + [roll]) }
+pub fn and_then(seen: Seen, roll: Roll) -> Seen { proof_only(seen + [roll]) }
 
 pub type Planner { pub readonly map: ProofOnly<RoadMap>, roads: List<Road>, clues: List<Clue> }
   claim @roads == @map.roads

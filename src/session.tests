@@ -509,3 +509,28 @@ test "two walks are used together, whether or not the first narrows a range by i
       + "walls 0. With all that's known so far, pines = 0 and walls = 0."
   )
 }
+
+test "the advice and its warning count on what a harder walk will say after the ball" {
+  (number, lines, roads, is_warned) = each(
+    (27, "roll ei; roll gk", "NO", false),
+    (11, "roll lp", "BC GH", false),
+    (11, "roll lp; roll op", "BC GH", true),
+  )
+
+  var session = Session(:trek, number)
+  for line in lines.split(';') { _ = session.type_line(line) }
+  advice = session.hints(12)[11]
+  expect roads.words().any(road => advice.contains("Type roll {road} "))
+  expect advice.ends_with(fetch_warning) == is_warned
+}
+
+test "a loop leaves four pairs of tilts on trek 11" {
+  var session = Session(:trek, 11)
+  _ = session.type_line("roll lp")
+  hints = session.hints(6)
+  expect hints[4].contains("Follow the loop G-H-L-K-G,")
+  expect hints[5].contains(
+    "fits only crags -4 with dunes -2, or crags -3 with dunes 0, or crags -2 with dunes +2, or "
+      + "crags -1 with dunes +4."
+  )
+}

@@ -1,12 +1,12 @@
 // Chooses the next hint. It sees only the player's sheet, so every hint is a deduction that the
 // player could have made.
+import ./adviser { best_roll }
 import ./equations { Finding }
-import ./fairness { could_be, is_sure_from }
+import ./fairness { could_be, is_foregone, is_sure, is_sure_from }
 import ./land { Land, Road, Roll }
 import ./notebook { Notebook, read_roll }
-import ./planner { Planner }
 import ./sheet { Sheet, has_right_heights, is_right }
-import ./solver { is_sound, possible_lands, revealing_clue, tilts_settle_heights }
+import ./solver { is_sound, possible_lands, revealing_clue }
 import ./trials { Step, harder_step }
 import ./walks { Clue, Leg, all_clues, leg_between }
 
@@ -76,10 +76,11 @@ pub fn Tutor.hint(edit self, sheet: Sheet, most_balls: Int) -> Hint {
   }
 
   claim if result is :roll(_, needed, _) { needed <= most_balls }
-  claim if result is :roll(road, needed, _)
-      and is_sound(old @told, sheet.map, sheet.rolls)
-      and tilts_settle_heights(sheet.map) {
-    sheet.map.roads.has(road) and is_sure_from(road, sheet.map, sheet.rolls, needed)
+  claim if result is :roll(road, needed, _) {
+    sheet.map.roads.has(road)
+      and is_sure_from(road, sheet.map, sheet.rolls, needed)
+      and not is_foregone(road, sheet.map, sheet.rolls)
+      and every fewer in 0..needed { not is_sure(sheet.map, sheet.rolls, fewer) }
   }
 
   lands = possible_lands(sheet.map, sheet.rolls)
@@ -109,8 +110,8 @@ pub fn Tutor.hint(edit self, sheet: Sheet, most_balls: Int) -> Hint {
     return :try_tilts(step, before, @told)
   }
 
-  advice = Planner(sheet.map).advise(before, proof_only(sheet.rolls), most_balls)
-  :roll(road, needed) = advice else panic("knowing more never makes a case need more balls")
+  (road, needed) = best_roll(lands, sheet.map, proof_only(sheet.rolls), most_balls)
+    else panic("what the walks leave open takes a ball, and never more than the case began with")
   :roll(road, needed, before)
 }
 
