@@ -1,6 +1,6 @@
 // Chooses the roll that a hint advises. It works from the lands that are still possible, so no
 // player can be sure with fewer balls.
-import ./fairness { is_foregone, is_sure, is_sure_from, leaves_no_doubt }
+import ./fairness { foregone_roll_is_spare, is_foregone, is_sure, is_sure_from }
 import ./land { Land, Road, RoadMap, Roll, Slope }
 import ./planner { Seen, and_then }
 import ./solver { are_possible }
@@ -22,6 +22,7 @@ pub fn best_roll(lands: [Land], map: RoadMap, seen: Seen, most_balls: Int) -> (R
     invariant every fewer in 0..balls { not is_sure(map, seen, fewer) }
 
     if map.roads.first_where(road => are_enough_from(road, lands, map, seen, balls)) is some(road) {
+      proof foregone_roll_is_spare(road, map, seen, balls)
       return (road, balls)
     }
   }

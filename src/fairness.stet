@@ -18,10 +18,12 @@ pub spec fn leaves_no_doubt(map: RoadMap, rolls: [Roll]) -> Bool {
 
 // Whether a ball on this road would do the same on every land that could be the truth.
 pub spec fn is_foregone(road: Road, map: RoadMap, rolls: [Roll]) -> Bool {
-  any slope: Slope {
-    every land: Land {
-      if could_be(land, map, rolls) { land.shows(Roll { road, slope }) }
-    }
+  any slope: Slope { must_show(Roll { road, slope }, map, rolls) }
+}
+
+spec fn must_show(roll: Roll, map: RoadMap, rolls: [Roll]) -> Bool {
+  every land: Land {
+    if could_be(land, map, rolls) { land.shows(roll) }
   }
 }
 
@@ -51,6 +53,38 @@ pub proof fn more_balls_are_sure(map: RoadMap, rolls: [Roll], balls: Int, more: 
     prove every slope: Slope { is_sure(map, rolls + [Roll { road, slope }], more - 1) } by {
       more_balls_are_sure(map, rolls + [Roll { road, slope }], balls - 1, more - 1)
     }
+  }
+}
+
+// Nor does it do harm to have seen rolls that rule out as much, or more.
+proof fn knowing_more_is_sure(map: RoadMap, rolls: [Roll], better: [Roll], balls: Int) {
+  require is_sure(map, rolls, balls)
+  require every land: Land {
+    if could_be(land, map, better) { could_be(land, map, rolls) }
+  }
+
+  claim is_sure(map, better, balls)
+  decreases balls
+
+  prove every road in map.roads {
+    if is_sure_from(road, map, rolls, balls) { is_sure_from(road, map, better, balls) }
+  } by {
+    prove every slope: Slope { is_sure(map, better + [Roll { road, slope }], balls - 1) } by {
+      roll = Roll { road, slope }
+      knowing_more_is_sure(map, rolls + [roll], better + [roll], balls - 1)
+    }
+  }
+}
+
+// A plan that begins with a foregone roll could do without it.
+pub proof fn foregone_roll_is_spare(road: Road, map: RoadMap, rolls: [Roll], balls: Int) {
+  require is_sure_from(road, map, rolls, balls)
+  claim if is_foregone(road, map, rolls) { is_sure(map, rolls, balls - 1) }
+
+  prove every slope: Slope {
+    if must_show(Roll { road, slope }, map, rolls) { is_sure(map, rolls, balls - 1) }
+  } by {
+    knowing_more_is_sure(map, rolls + [Roll { road, slope }], rolls, balls - 1)
   }
 }
 

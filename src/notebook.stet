@@ -57,15 +57,29 @@ fn Notebook.choices_for_first(self, count: Size) -> List<List<Int>> {
   }
 
   if count == 0 { return [[]] }
-  @choices_for_first(count - 1).flat_map(chosen => @next_tilts(chosen).map(tilt => chosen + [tilt]))
+  @choices_for_first(count - 1).flat_map(chosen => @extensions(chosen))
 }
 
-// What the next scenery's tilt can be, once those before it have been chosen.
-fn Notebook.next_tilts(self, chosen: [Int]) -> List<Int> {
+// Each way to add the next scenery's tilt to those that have been chosen.
+fn Notebook.extensions(self, chosen: [Int]) -> List<List<Int>> {
+  claim every tilts: List<Int> {
+    if @allows(tilts) and tilts[..chosen.size] == chosen { result.has(tilts[..chosen.size + 1]) }
+  }
+
   range = @ranges[chosen.size]
   first = @first_tied_to(chosen.size)
-  if first < chosen.size { return [range.low + chosen[first] - @ranges[first].low] }
-  List.filled_by(range.high - range.low + 1, step => range.low + step)
+  if first < chosen.size {
+    return [chosen + [range.low + chosen[first] - @ranges[first].low]]
+  }
+
+  longer = List.filled_by(range.high - range.low + 1, step => chosen + [range.low + step])
+  prove every tilts: List<Int> {
+    if @allows(tilts) and tilts[..chosen.size] == chosen {
+      longer[tilts[chosen.size] - range.low] == tilts[..chosen.size + 1]
+    }
+  }
+
+  longer
 }
 
 pub fn Notebook.with_finding(self, finding: Finding) -> Notebook {
