@@ -331,15 +331,22 @@ test "a hint warns of a fetch just when the balls in hand may not be enough" {
   expect hints[3].contains("Type roll ") and hints[3].ends_with(fetch_warning) == is_warned
 }
 
-// Does what the hints say, going only by their words, and returns the answer to the final check.
+// Returns the answer to the final check.
 fn Session.follow_hints(edit self) -> Text {
-  var has_enough_balls = false
+  _ = @obey_hints()
+  @type_line("check")
+}
+
+// Does what the hints say, going only by their words, until they say to check. Returns them all.
+fn Session.obey_hints(edit self) -> List<Text> {
+  var hints = List<Text>(), has_enough_balls = false
   for _ in 0..100 {
     :say(hint) = @answer("hint", 77) else panic("a hint doesn't end the game")
     fact_check.expect_true(hint, @game.case)
+    hints.push(hint)
     said = hint.replace(".", "").words().map(word => copy word)
     match said {
-      [.., "Type", "check"] => return @type_line("check")
+      [.., "Type", "check"] => return hints
       [.., "type", verb, road] => _ = @type_line("{verb} {road}")
       [.., "So", junction, "is", height] => _ = @type_line("{junction} {height}")
       ["Your", "note", .., scenery, "is", tilt] => _ = @type_line("{scenery} {tilt}")
@@ -361,6 +368,13 @@ test "following the hints solves a case with the balls that were given" {
   var session = Session(each(Level.all), each(1..=15))
   verdict = session.follow_hints()
   expect verdict.starts_with("Solved!") and not verdict.contains("fetched")
+}
+
+test "the hints of trek 1 and hike 38, which have no harder walk, are unchanged to the last line" {
+  (level, number, checksum) = each((Level.trek, 1, 680_568_289), (Level.hike, 38, 839_502_749))
+  var session = Session(level, number), sum = 0
+  for byte in session.obey_hints().join("\n").bytes { sum = (sum * 131 + byte) % 1_000_000_007 }
+  expect sum == checksum
 }
 
 type Blunder =
