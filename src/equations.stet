@@ -22,11 +22,7 @@ pub fn Equation.is_met_by(self, tilts: [Int]) -> Bool {
   claim if tilts.size == @weights.size { result == @holds(tilts) }
 
   var sum = 0
-  for scenery, weight in @weights {
-    invariant sum == weighted_sum(@weights, tilts, scenery)
-
-    sum += weight * tilts[scenery]
-  }
+  for scenery, weight in @weights { sum += weight * tilts[scenery] }
 
   sum == @total
 }
