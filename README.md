@@ -46,9 +46,11 @@ nothing of a call that crashes or never ends.
 - Every true height is from 0 to 99, and a case has its level's least number of deceptive roads.
   These too are checked each time a case is made.
 - The equations, ranges, tilts and heights that a hint is worded from are true. They're as true of
-  any other land that you can't yet rule out, so they give nothing away. A roll that a hint advises
-  begins a plan that needs no luck, and no more balls than the level gives. That may be more than
-  you have left, and the roll isn't always the best one.
+  any other land that you can't yet rule out, so they give nothing away. Where a hint is worded
+  from a list of tilts that fit, the true ones are among them.
+- A roll that a hint advises begins a plan that needs no luck, and no more balls than the level gives.
+  That may be more than you have left, but no plan is sure with fewer. You can't already know what
+  the ball will show.
 - A hint corrects a note or an accusation only if it's wrong, and "Everything adds up" comes only
   when your answer is right.
 - An answer is accepted exactly when every height is right and just the deceptive roads are accused.
@@ -63,23 +65,28 @@ nothing of a call that crashes or never ends.
 ## What's only tested
 - That the search for a case ends. It takes a few hundredths of a second on average at the top level.
 - That a level and a number always give the same case. Fourteen cases of each level are pinned.
-- Each level's size, sceneries, posts and balls, and that the hints' method needs every ball.
+- Each level's size, sceneries, posts and balls, and that simple walks alone need every ball.
 - That there's always a next hint, and that following the hints finishes a case, even after wasted
   balls and wrong entries. If a hint found no plan for its roll, or no road to a height that's
   missing, the program would stop.
-- That following the hints from the start needs no fetched ball, and that a hint warns you when one
-  may be needed.
+- That following the hints from the start needs no fetched ball, and that a hint warns you just when
+  its plan takes more balls than you have left.
+- That the hints narrow every range as far as it can go before they advise a ball, that they list only
+  tilts that fit, and that they skip a noted tilt that's right and deducible. Using two walks together
+  is tested on a map that was made for it.
 - Reading your lines: which are mistakes, what the others mean, that an entry is written just where
   you asked, and that every height from 0 to 99 can be entered.
 - All drawing and wording, including the record at the end. On sample cases of each level, the tests
   read the map back, and check what's said of each ball, and each fact in a hint, against the truth.
+  They also check that hints and sums fit in 80 columns.
 
 ## The code
 | In src/ | What it has |
 |-|-|
 | land, terrain, cases | The truth and its map, making them up, and deciding which to offer |
 | fairness | What it means that you never have to guess, for the proofs |
-| walks, equations, notebook, solver, planner | Deduction from loops, posts and balls, and where to roll |
+| walks, equations, notebook, solver, trials | Deduction from loops, posts and balls |
+| planner, adviser | Where to roll: by simple steps to pick a case, and with the fewest balls for a hint |
 | sheet, game, tutor | What the player has seen and written, a case in play, and the choice of hint |
 | commands, session, main | Lines in, and lines out |
 | drawing, ledger, hint_text, manual, words | What's printed |

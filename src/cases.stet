@@ -61,7 +61,8 @@ pub fn Case.new(level: Level, number: Number) -> Case {
   }
 }
 
-// There are roads to catch out, the loops do most of the work, and the plan needs every ball.
+// There are roads to catch out, the loops do most of the work, and a plan of simple steps needs
+// every ball. `harder_step` counts on there being at most two open groups.
 fn is_worth_playing(level: Level, land: Land, map: RoadMap) -> Bool {
   if map.roads.count(road => road.is_deceptive(land.heights)) < level.fewest_deceptive {
     return false
