@@ -1,17 +1,24 @@
 # Notes
 
+## Open question
+- Is `pines = walls 3` a gap? "Spaces around it and the sign are optional" is taken to mean that only
+  the spaces are optional. So that line is refused, and a dropped minus can't note the wrong gap.
+
 ## Rules that must always hold
 1. Any round trip ends at the height where it began.
 2. Roads in the same scenery are all wrong by the same amount.
 3. Posted heights and rolled balls never lie.
 4. I never have to guess: the balls that I'm given and the posted heights settle every junction.
-5. A hint is true, uses only what I can see, and following the hints always finishes the case, with
-   no fetch if I follow them from the start.
+5. Whatever I've noted, a hint is true, uses only what I can see, and following the hints always
+   finishes the case, with no fetch if I follow them from the start.
 6. My answer is accepted exactly when every height is right and I've named just the deceptive roads.
 7. A mistyped line costs me nothing.
 8. A hint never advises a roll whose outcome I could already know, and never warns of a fetch that I
    can be sure to avoid.
 9. A level and a case number always give the same case.
+10. Working ranges and `fill` depend only on the map and my notes. If my notes are true, every range
+    shown holds the truth, and `fill` writes only true heights.
+11. My notes never contradict one another.
 
 ## Other rules that a player would notice
 - Every road has an arrow, east or south, and a scenery adds its tilt to each of its roads along the
@@ -50,10 +57,30 @@
 - `check` says whether the heights or the roads are wrong, but not which ones. With a blank junction
   it judges nothing.
 - Hints, fetched balls and wrong answers are counted, and reported when the case is solved.
-- Tilts that the player notes aren't part of the answer. Hints skip one that's right and deducible,
-  however hard the walk that it takes. They correct a wrong one only once they've settled every tilt,
-  and while a height is left to mend.
+- Notes aren't part of the answer, and neither they nor `fill` go on the record.
+- A range has both ends from -4 to +4, the lower first, and may be of one value, as in `pines 1 to 1`.
+  It replaces that scenery's earlier range. `pines ?` rubs it out, and leaves any gaps.
+- A gap is between two different sceneries, and needs its `=`. It replaces any earlier one between those
+  two, whichever was named first.
+- A range with `to`, a gap and the rubbing out of a gap each take a line of their own.
+- A line that would leave no possible tilts is refused whole, and shows the notes. It's judged by where
+  it ends up. A note that's merely wrong is accepted.
+- A road shows "so +1" if its scenery's working range is one value, "so -3 to +2" if it's several, and
+  nothing if it's the full -4 to +4. Loops, posts and balls don't narrow a working range.
+- While there's a gap or a range of several values, even `pines -4 to +4`, the notes and every working
+  range are listed under the map, in a hint too. They're in the order of the sceneries.
+- `fill` changes nothing, and gives the first of these reasons that applies: the roads that it follows
+  don't add up, a height would fall outside 0 to 99, or it reaches only the posts. For the first, it
+  names a shortest loop or walk between posts that's out. A loop that it can't reach doesn't count.
+- Hints take a tilt, a range or a gap as known if it's right and deducible, however hard the walk that
+  it takes. Each note is judged by itself, and a lucky guess is ignored.
+- Hints correct a wrong note only once they've settled every tilt, and while a height is left to mend.
+  They give a line to type, which is never refused. It notes the true tilt or gap, or rubs the note out
+  if another wrong one is in the way.
+- A hint that gives a height also offers a shortcut: one line that notes each tilt whose working range
+  isn't yet one value, if there are any, and then `fill`.
 - A posted height can't be overwritten. Other heights are entered from 0 to 99, and every true
   height is in that range.
-- After `reveal` or a right answer, the case can be looked at but not played. `new` starts another at
-  once, even in the middle of a case.
+- After `reveal` or a right answer, the case can be looked at but not played, so it refuses notes and
+  `fill`. `reveal` replaces all notes with the true tilts. `new` starts another case at once, with no
+  notes, even in the middle of one.
