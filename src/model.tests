@@ -1,5 +1,6 @@
 // The model here is written from the spec's words, and calls nothing of the solver's. It tries
 // every choice of tilts, and every way to use the balls.
+import ./equations { Finding }
 import ./land { Land, Road, RoadMap, Roll }
 
 // The heights that these tilts would give, or none if a loop or a post then disagrees.
@@ -22,10 +23,23 @@ fn model_heights(map: RoadMap, tilts: [Int]) -> List<Int>? {
   }
 }
 
+fn all_tilts(count: Size) -> List<List<Int>> {
+  List.filled_by(9.pow(count), code => List.filled_by(count, place => code / 9.pow(place) % 9 - 4))
+}
+
+// Every tilt that each of `count` sceneries can have with all the notes true, from the lowest up.
+pub fn working_tilts(notes: [Finding], count: Size) -> List<List<Int>> {
+  possible = all_tilts(count).filter(tilts => notes.all(note => match note {
+    :between(scenery, low, high) => low <= tilts[scenery] <= high
+    :apart(upper, lower, gap) => tilts[upper] - tilts[lower] == gap
+  }))
+
+  List.filled_by(count, scenery => Set.of(possible.map(tilts => tilts[scenery])).keys().sorted())
+}
+
 pub fn possible_lands(map: RoadMap) -> List<Land> {
   var possible = List<Land>()
-  for code in 0..9.pow(map.scenery_count) {
-    tilts = List.filled_by(map.scenery_count, place => code / 9.pow(place) % 9 - 4)
+  for tilts in all_tilts(map.scenery_count) {
     if model_heights(map, tilts) is some(heights) { possible.push(Land { heights, tilts }) }
   }
 

@@ -94,6 +94,19 @@ pub fn Notebook.with_finding(self, finding: Finding) -> Notebook {
   }
 }
 
+// Whether the finding is false for all the tilts that this notebook allows.
+pub fn Notebook.rules_out(self, finding: Finding) -> Bool {
+  match finding {
+    :between(scenery, low, high) =>
+      max(low, @ranges[scenery].low) > min(high, @ranges[scenery].high)
+    :apart(upper, lower, gap) => {
+      (above, below) = (@ranges[upper], @ranges[lower])
+      if above.group == below.group { return gap != above.low - below.low }
+      not (above.low - below.high <= gap <= above.high - below.low)
+    }
+  }
+}
+
 // Narrows each range to the least and the most that its tilt is in these choices.
 pub fn Notebook.narrowed_to(self, choices: [List<Int>]) -> Notebook {
   claim every tilts in choices {
