@@ -92,7 +92,9 @@ fn parse_entry(pair: [Text], map: RoadMap) -> Entry {
 
   sceneries = words.scenery_names[..map.scenery_count]
   if sceneries.find(name) is some(scenery) {
-    return :tilt(scenery, parse_metres(value, "A tilt", -max_tilt, max_tilt))
+    tilt =
+      parse_metres(value, "A tilt", -max_tilt, max_tilt) else return :rub_out((scenery, scenery))
+    return :note(:between(scenery, tilt, tilt))
   }
 
   if name.size > 1 {

@@ -89,7 +89,9 @@ fn label(sheet: Sheet, road: Road) -> Text {
 
 // The road's true rise, if the player's note of the tilt is right.
 fn tilt_note(sheet: Sheet, road: Road) -> Text? {
-  "so {words.signed(road.looks - try sheet.tilts[road.scenery])}"
+  range = sheet.working_ranges()[road.scenery]
+  if not range.is_settled() { return none }
+  "so {words.signed(road.looks - range.low)}"
 }
 
 fn ball_note(sheet: Sheet, road: Road) -> Text? {

@@ -17,7 +17,7 @@ test "a fresh map shows the post, and how each road looks" {
 test "notes, balls, accusations and a traced loop all show" {
   var sheet = Sheet(valley_map())
   sheet.heights[1] = 19
-  sheet.tilts[0] = 3
+  sheet.notes = [:between(0, 3, 3)]
   sheet.accused = [valley_road(0, 1)]
   sheet.rolls = [valley().roll(valley_road(0, 1)), valley().roll(valley_road(1, 4))]
   expect draw(sheet, traced: [0, 1, 4, 3, 0]) == """

@@ -66,6 +66,15 @@ pub spec fn Finding.holds(self, tilts: [Int]) -> Bool {
   }
 }
 
+pub fn Finding.is_met_by(self, tilts: [Int]) -> Bool {
+  claim result == @holds(tilts)
+
+  match self {
+    :between(scenery, low, high) => low <= tilts[scenery] <= high
+    :apart(upper, lower, gap) => tilts[upper] == tilts[lower] + gap
+  }
+}
+
 // Solves an equation that's about one tilt, or about the gap between two.
 pub fn Equation.solved(self) -> Finding? {
   claim if result is some(finding) {

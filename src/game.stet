@@ -2,6 +2,7 @@
 import ./cases { Case }
 import ./fairness { could_be, is_foregone, is_sure, is_sure_from }
 import ./land { Land, Road, Roll }
+import ./notes { exact_notes }
 import ./sheet { Entry, Sheet, has_right_heights, is_right }
 import ./solver { is_sound }
 import ./tutor { Hint, Tutor }
@@ -136,12 +137,13 @@ fn judge(sheet: Sheet, heights: [Int]) -> Verdict {
 // Closes the case, with the answer written on the sheet.
 pub fn Game.give_up(edit self) {
   claim is_right(@sheet, @case.land) and @status == :given_up
-  claim @sheet.tilts.size == @case.land.tilts.size
-    and every scenery, tilt in @case.land.tilts { @sheet.tilts[scenery] == tilt }
+  claim @sheet.notes.size == @case.land.tilts.size and every scenery, tilt in @case.land.tilts {
+    @sheet.notes[scenery] == :between(scenery, tilt, tilt)
+  }
 
   land = @case.land
   @sheet.heights = filled_in(land.heights)
-  @sheet.tilts = filled_in(land.tilts)
+  @sheet.notes = exact_notes(land.tilts)
   @sheet.accused = @sheet.map.roads.filter(road => road.is_deceptive(land.heights))
   @status = :given_up
 }

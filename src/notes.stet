@@ -3,6 +3,30 @@ import ./equations { Finding }
 import ./land { RoadMap, max_tilt }
 import ./notebook { Notebook, Range }
 
+// The two sceneries that a note is about, in order. A range has its own scenery twice.
+pub type Topic = (Size, Size)
+
+pub fn topic_of(note: Finding) -> Topic {
+  match note {
+    :between(scenery, _, _) => (scenery, scenery)
+    :apart(upper, lower, _) => (min(upper, lower), max(upper, lower))
+  }
+}
+
+pub fn without_topic(notes: [Finding], topic: Topic) -> List<Finding> {
+  notes.filter(note => topic_of(note) != topic)
+}
+
+// A note replaces any earlier one on its topic.
+pub fn with_note(notes: [Finding], note: Finding) -> List<Finding> {
+  (without_topic(notes, topic_of(note)) + [note]).sorted_by(each => topic_of(each))
+}
+
+// A note of each scenery's one tilt.
+pub fn exact_notes(tilts: [Int]) -> List<Finding> {
+  List.filled_by(tilts.size, scenery => Finding.between(scenery, tilts[scenery], tilts[scenery]))
+}
+
 // Whether these tilts make every note true, and keep to the limits that the player is told.
 pub spec fn are_allowed(tilts: [Int], notes: [Finding], map: RoadMap) -> Bool {
   tilts.size == map.scenery_count

@@ -192,7 +192,7 @@ test "heights and tilts are written several at a time, and rubbed out" {
   expect session.type_line("B=19, c 20 pines +3 walls -1").contains("(B 19)")
   _ = session.type_line("c ? walls ?")
   expect session.game.sheet.heights == [20, 19, none, none, none, none]
-  expect session.game.sheet.tilts == [3, none]
+  expect session.game.sheet.notes == [:between(0, 3, 3)]
 }
 
 test "every height from 0 to 99 can be entered at every junction that isn't posted" {

@@ -1,19 +1,23 @@
 // What the player has seen and written down. It holds nothing hidden, so the drawing and the hints,
 // which are given only this, can't let a secret slip.
+import ./equations { Finding }
 import ./land { Land, Road, RoadMap, Roll }
+import ./notebook { Range }
+import ./notes { Topic, with_note, without_topic, working_ranges }
 
 pub data Sheet {
   map: RoadMap,
   rolls: List<Roll> = [],
   heights: List<Int?>,
-  tilts: List<Int?>,  // These are only working notes, and aren't part of the answer.
+  notes: List<Finding> = [],  // These aren't part of the answer, and may be wrong.
   accused: List<Road> = [],
 }
 
-// Something to write on the sheet. None rubs out what was there.
+// Something to write on the sheet. A height of none rubs out what was there.
 pub type Entry =
   | height(junction: Size, metres: Int?)
-  | tilt(scenery: Size, metres: Int?)
+  | note(Finding)
+  | rub_out(Topic)
   | accuse(Road)
   | pardon(Road)
 
@@ -23,14 +27,13 @@ pub spec fn Sheet.shows_posts(self) -> Bool {
 }
 
 pub spec fn Sheet.has_same_entries(self, other: Sheet) -> Bool {
-  @heights == other.heights and @tilts == other.tilts and @accused == other.accused
+  @heights == other.heights and @notes == other.notes and @accused == other.accused
 }
 
 pub fn Sheet.new(map: RoadMap) -> Sheet {
   Sheet {
     map,
     heights: List.filled_by(map.junction_count, junction => map.posted_height(junction)),
-    tilts: List.filled(map.scenery_count, none),
   }
 }
 
@@ -40,6 +43,10 @@ pub fn Sheet.blank_junctions(self) -> List<Size> {
   List.filled_by(@heights.size, junction => Size(junction)).filter(at => @heights[at] is none)
 }
 
+pub fn Sheet.working_ranges(self) -> List<Range> {
+  working_ranges(@notes, @map) else panic("the notes never contradict one another")
+}
+
 pub fn Sheet.write(edit self, entry: Entry) {
   require entry is not :height(junction, _) or @map.posted_height(junction) is none
   claim @map == old @map and @rolls == old @rolls
@@ -47,7 +54,8 @@ pub fn Sheet.write(edit self, entry: Entry) {
 
   match entry {
     :height(junction, metres) => @heights[junction] = metres
-    :tilt(scenery, metres) => @tilts[scenery] = metres
+    :note(note) => @notes = with_note(@notes, note)
+    :rub_out(topic) => @notes = without_topic(@notes, topic)
     :accuse(road) => _ = @accused.push_unique(road)
     :pardon(road) => @accused.retain(accused => accused != road)
   }

@@ -5,6 +5,7 @@ import ./equations { Finding }
 import ./fairness { could_be, is_foregone, is_sure, is_sure_from }
 import ./land { Land, Road, Roll }
 import ./notebook { Notebook, read_roll }
+import ./notes { topic_of }
 import ./sheet { Sheet, has_right_heights, is_right }
 import ./solver { is_sound, possible_lands, revealing_clue }
 import ./trials { Step, harder_step }
@@ -35,8 +36,9 @@ pub spec fn Hint.is_true_of(self, land: Land, sheet: Sheet) -> Bool {
     :read_ball(roll, before, after) =>
       sheet.rolls.has(roll) and before.allows(tilts) and after.allows(tilts)
     :roll(_, _, known) => known.allows(tilts)
-    :fix_note(scenery, tilt) =>
-      tilts.get(scenery) == tilt and sheet.tilts.get(scenery) is some(some(note)) and note != tilt
+    :fix_note(scenery, tilt) => tilts.get(scenery) == tilt and any note in sheet.notes {
+      topic_of(note) == (scenery, scenery) and not note.holds(tilts)
+    }
     :climb(leg, answer) => answer == land and leg.is_on(land)
     :fix_road(road, answer) => answer == land
       and sheet.map.roads.has(road)
@@ -84,7 +86,7 @@ pub fn Tutor.hint(edit self, sheet: Sheet, most_balls: Int) -> Hint {
   }
 
   lands = possible_lands(sheet.map, sheet.rolls)
-  @told = with_sound_notes(@told, sheet.tilts, lands)
+  @told = with_sound_notes(@told, sheet.notes, lands)
   if lands is [land] and (@told.is_settled() or next_climb(sheet, land) is none) {
     return finishing_hint(sheet, land)
   }
@@ -122,16 +124,14 @@ fn Tutor.begins_walk(edit self, clue: Clue) -> Bool {
   is_first
 }
 
-// A tilt that the player has deduced needs no explaining. One that's only a lucky guess is ignored.
-fn with_sound_notes(take told: Notebook, notes: [Int?], lands: [Land]) -> Notebook {
+// A note that the player has deduced needs no explaining. One that's only a lucky guess is ignored.
+fn with_sound_notes(take told: Notebook, notes: [Finding], lands: [Land]) -> Notebook {
   claim every land in lands {
     if (old told).allows(land.tilts) { result.allows(land.tilts) }
   }
 
-  for scenery, note in notes {
-    if note is some(tilt) and lands.all(land => land.tilts[scenery] == tilt) {
-      told = told.with_finding(:between(scenery, tilt, tilt))
-    }
+  for note in notes {
+    if lands.all(land => note.is_met_by(land.tilts)) { told = told.with_finding(note) }
   }
 
   told
@@ -140,9 +140,9 @@ fn with_sound_notes(take told: Notebook, notes: [Int?], lands: [Land]) -> Notebo
 fn finishing_hint(sheet: Sheet, answer: Land) -> Hint {
   if next_climb(sheet, answer) is some(leg) {
     // A wrong note puts wrong rises all over the map, so it's mended before any height.
-    for scenery, note in sheet.tilts {
-      tilt = answer.tilts[scenery]
-      if note is some(noted) and noted != tilt { return :fix_note(scenery, tilt) }
+    if sheet.notes.first_where(note => not note.is_met_by(answer.tilts)) is some(wrong) {
+      (scenery, _) = topic_of(wrong)
+      return :fix_note(scenery, answer.tilts[scenery])
     }
 
     return :climb(leg, answer)

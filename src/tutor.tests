@@ -1,4 +1,5 @@
 import ./cases { Case }
+import ./notes { exact_notes }
 import ./samples { valley, valley_map, valley_road }
 
 fn settled_sheet() -> Sheet {
@@ -21,14 +22,15 @@ test "a loop is traced, then worked out, and then a roll is advised and read" {
 }
 
 test "tilts that the player has deduced are skipped, and lucky guesses aren't" {
-  expect first_hint(Sheet { ..settled_sheet(), tilts: [3, -1] }) is :climb(leg, _) and leg.to == 1
-  expect first_hint(Sheet { ..Sheet(valley_map()), tilts: [3, -1] }) is :trace(_)
+  expect first_hint(Sheet { ..settled_sheet(), notes: exact_notes([3, -1]) }) is :climb(leg, _)
+    and leg.to == 1
+  expect first_hint(Sheet { ..Sheet(valley_map()), notes: exact_notes([3, -1]) }) is :trace(_)
 }
 
 test "a wrong note is mended before the heights" {
-  var sheet = Sheet { ..settled_sheet(), tilts: [3, -1] }, tutor = Tutor(sheet)
+  var sheet = Sheet { ..settled_sheet(), notes: exact_notes([3, -1]) }, tutor = Tutor(sheet)
   _ = tutor.hint(sheet, 2)
-  sheet.tilts[1] = 2
+  sheet.notes = exact_notes([3, 2])
   expect tutor.hint(sheet, 2) == :fix_note(1, -1)
 }
 
@@ -43,6 +45,6 @@ test "with every height right, only the roads are left" {
 
 test "tilts that take a harder walk to deduce are skipped too, if they're right" {
   sheet = Sheet(Case(:trek, 95).map)
-  expect first_hint(Sheet { ..sheet, tilts: [1, -3, -1, 4, -4] }) is :climb(_, _)
-  expect first_hint(Sheet { ..sheet, tilts: [2, -4, 0, 3, -4] }) is :trace(_)
+  expect first_hint(Sheet { ..sheet, notes: exact_notes([1, -3, -1, 4, -4]) }) is :climb(_, _)
+  expect first_hint(Sheet { ..sheet, notes: exact_notes([2, -4, 0, 3, -4]) }) is :trace(_)
 }
