@@ -34,6 +34,7 @@ pub fn parse(line: [u8], map: RoadMap) -> Command {
   // This comes first, since M is a junction as well as short for map.
   if words.scenery_names.has(verb)
       or (verb.size == 1 and rest.first() is some(value) and is_value(value)) {
+    if typed.has("to") { return :write([parse_range(typed, map)]) }
     return :write(typed.chunks(2).map(pair => parse_entry(pair, map)))
   }
 
@@ -90,15 +91,11 @@ fn parse_entry(pair: [Text], map: RoadMap) -> Entry {
     fail Mistake { message: "Give each junction or scenery a number, as in {example}." }
   }
 
-  sceneries = words.scenery_names[..map.scenery_count]
-  if sceneries.find(name) is some(scenery) {
+  if name.size > 1 {
+    scenery = parse_scenery(name, map)
     tilt =
       parse_metres(value, "A tilt", -max_tilt, max_tilt) else return :rub_out((scenery, scenery))
     return :note(:between(scenery, tilt, tilt))
-  }
-
-  if name.size > 1 {
-    fail Mistake { message: "The sceneries here are {words.listed(sceneries)}." }
   }
 
   junction = parse_junction(name[0], map)
@@ -107,6 +104,27 @@ fn parse_entry(pair: [Text], map: RoadMap) -> Entry {
   }
 
   :height(junction, parse_metres(value, "A height", 0, max_height))
+}
+
+fn parse_range(typed: [Text], map: RoadMap) -> Entry {
+  [name, first, "to", last] = typed
+    else fail Mistake { message: "A range takes a line of its own, as in pines -2 to +1." }
+
+  scenery = parse_scenery(name, map)
+  if (first.to_int(), last.to_int()) is (some(low), some(high))
+      and -max_tilt <= low <= high <= max_tilt {
+    return :note(:between(scenery, low, high))
+  }
+
+  fail Mistake {
+    message: "A range has two whole numbers from {-max_tilt} to {max_tilt}, with the lower first.",
+  }
+}
+
+fn parse_scenery(name: Str, map: RoadMap) -> Size {
+  sceneries = words.scenery_names[..map.scenery_count]
+  sceneries.find(name)
+    else fail Mistake { message: "The sceneries here are {words.listed(sceneries)}." }
 }
 
 fn parse_metres(word: Str, what: Str, low: Int, high: Int) -> Int? {

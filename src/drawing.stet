@@ -1,5 +1,6 @@
 // Draws the road map, with the player's notes on it.
-import ./land { Road }
+import ./equations { Finding }
+import ./land { Road, max_tilt }
 import ./sheet { Sheet }
 import ./words
 
@@ -27,7 +28,17 @@ pub fn draw(sheet: Sheet, traced: [Size] = []) -> Text {
     }
   }
 
-  page.lines.filter(line => not line.is_empty()).join("\n")
+  map = page.lines.filter(line => not line.is_empty()).join("\n")
+  has_only_exact_tilts = sheet.notes.all(note => note is :between(_, low, high) and low == high)
+  if has_only_exact_tilts { map } else { "{map}\n\n{list_notes(sheet)}" }
+}
+
+fn list_notes(sheet: Sheet) -> Text {
+  ranges = sheet.working_ranges()
+  working = List.filled_by(ranges.size, at => Finding.between(at, ranges[at].low, ranges[at].high))
+  words.note_list("Your notes:     ", sheet.notes)
+    + "\n"
+    + words.note_list("Working ranges: ", working)
 }
 
 fn is_on_walk(sheet: Sheet, road: Road, stops: [Size]) -> Bool {
@@ -87,11 +98,11 @@ fn label(sheet: Sheet, road: Road) -> Text {
   "{words.scenery(road.scenery)} {words.signed(road.looks)}{mark}"
 }
 
-// The road's true rise, if the player's note of the tilt is right.
+// The road's true rise, if the player's notes are right.
 fn tilt_note(sheet: Sheet, road: Road) -> Text? {
   range = sheet.working_ranges()[road.scenery]
-  if not range.is_settled() { return none }
-  "so {words.signed(road.looks - range.low)}"
+  if range.low == -max_tilt and range.high == max_tilt { return none }
+  "so {words.span(road.looks - range.high, road.looks - range.low)}"
 }
 
 fn ball_note(sheet: Sheet, road: Road) -> Text? {

@@ -53,6 +53,36 @@ test "a ball's note is by its own road, and names the lower end unless the road 
     """
 }
 
+test "a range shows on its roads, and is listed under the map" {
+  sheet = Sheet { ..Sheet(valley_map()), notes: [:between(0, 2, 4)] }
+  expect draw(sheet) == """
+       [A 20]-- pines +2 -->(B  ?)-- pines +4 -->(C  ?)
+          |    so -2 to 0      |    so 0 to +2      |
+      walls +1             pines +5             walls -2
+          |               so +1 to +3               |
+          |                    |                    |
+          v                    v                    v
+       (D  ?)-- walls -2 -->(E  ?)-- walls -3 -->(F  ?)
+
+    Your notes:     pines +2 to +4
+    Working ranges: pines +2 to +4, walls -4 to +4
+    """
+}
+
+test "a note of the full range is listed, but shows on no road" {
+  page = draw(Sheet { ..Sheet(valley_map()), notes: [:between(1, -4, 4)] })
+  expect not page.contains("so ") and page.contains("Your notes:     walls -4 to +4\n")
+}
+
+test "the widest rises fit on every road of a trek" {
+  (looks, low, rise) = each((-7, 3, "so -11 to -10"), (7, -4, "so +10 to +11"))
+  var sheet = Sheet(Case(:trek, 95).map)
+  for edit road in sheet.map.roads { road.looks = looks }
+  sheet.notes = List.filled_by(5, scenery => Finding.between(scenery, low, low + 1))
+  page = draw(sheet)
+  expect page.count(rise) == 18 and page.lines().all(line => line.size <= 80)
+}
+
 // Reads a fresh map as a player would, from the page alone.
 fn read_back(page: Str) -> (List<Road>, List<Post>) {
   lines = page.lines().map(line => line.pad_end(99))

@@ -8,6 +8,9 @@ const sceneries: List<Text> = ["pines", "walls", "crags", "heath", "dunes"]
 pub fn expect_true(hint: Str, case: Case) {
   var reader = Reader { case }, prose = ""
   for line in with_sums_rejoined(hint) {
+    // These are the player's own, under a traced map.
+    if line.starts_with("Your notes:") or line.starts_with("Working ranges:") { continue }
+
     if not line.starts_with(" ") {
       prose.add("{line} ")
     } else if line.contains("looks") {

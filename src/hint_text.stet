@@ -8,7 +8,7 @@ import ./sheet { Sheet }
 import ./trials { Step }
 import ./tutor { Hint }
 import ./walks { Clue, Leg }
-import ./words { junction, listed, paragraph, scenery, signed }
+import ./words { junction, listed, paragraph, scenery, signed, tie }
 
 pub fn describe(hint: Hint, sheet: Sheet, balls_left: Size) -> Text {
   match hint {
@@ -100,11 +100,6 @@ fn facts_used(clue: Clue, known: Notebook) -> List<Text> {
   }
 
   facts
-}
-
-fn tie(upper: Size, lower: Size, gap: Int) -> Text {
-  offset = if gap == 0 { "" } else { " {if gap > 0 { "+" } else { "-" }} {gap.abs()}" }
-  "{scenery(upper)} = {scenery(lower)}{offset}"
 }
 
 fn range_of(index: Size, known: Notebook) -> Text {

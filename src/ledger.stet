@@ -4,8 +4,6 @@ import ./land { RoadMap }
 import ./walks { Clue, Leg, clue_from, equation_of, legs_of }
 import ./words { paragraph, signed }
 
-const screen_width = 80
-
 // The stops have to be joined by roads.
 pub fn describe(map: RoadMap, stops: [Size]) -> Text {
   legs = legs_of(map, stops) else panic("a walk keeps to the roads")
@@ -27,18 +25,8 @@ fn row_start(name: Str, looks: Int) -> Text {
 
 // A sum that's too wide for the screen goes on below where it began.
 fn total_rows(sum: Equation) -> List<Text> {
-  start = row_start("In all", sum.total)
-  var rows = List<Text>(), row = start + signed(sum.total)
-  for next in terms(sum.weights.map(weight => -weight)) {
-    if row.size + next.size <= screen_width {
-      row.add(next)
-    } else {
-      rows.push(row)
-      row = " ".repeat(start.size) + next.trim_start()
-    }
-  }
-
-  rows + [row]
+  pieces = [signed(sum.total)] + terms(sum.weights.map(weight => -weight))
+  words.rows(row_start("In all", sum.total), pieces)
 }
 
 fn conclusion(clue: Clue) -> Text {

@@ -58,6 +58,14 @@ test "a mistyped line is explained, and changes nothing" {
     ("b 19 a 21", "A is posted as 20"),
     ("m 19", "The junctions are A to F."),
     ("pines 5", "A tilt is a whole number from -4 to 4"),
+    ("pines 1 to", "A range takes a line of its own, as in pines -2 to +1."),
+    ("b 19 pines 1 to 2", "A range takes a line of its own"),
+    ("pines 1 to 2 walls 0", "A range takes a line of its own"),
+    ("pines 1 to 0", "A range has two whole numbers from -4 to 4, with the lower first."),
+    ("pines -5 to 0", "A range has two whole numbers"),
+    ("pines 0 to 5", "A range has two whole numbers"),
+    ("pines ? to 1", "A range has two whole numbers"),
+    ("crags 0 to 1", "The sceneries here are pines and walls."),
     ("crags 1", "The sceneries here are pines and walls."),
     ("accuse", "Name each road by its two ends, as in accuse AB."),
     ("accuse ab c", "Name each road"),
@@ -193,6 +201,19 @@ test "heights and tilts are written several at a time, and rubbed out" {
   _ = session.type_line("c ? walls ?")
   expect session.game.sheet.heights == [20, 19, none, none, none, none]
   expect session.game.sheet.notes == [:between(0, 3, 3)]
+}
+
+test "a range replaces its scenery's earlier one, and is rubbed out like a tilt" {
+  var session = valley_session()
+  expect session.type_line("Pines -2 TO +1").contains("so +1 to +4")
+  expect session.game.sheet.notes == [:between(0, -2, 1)]
+  _ = session.type_line("pines 3 to 4")
+  expect session.game.sheet.notes == [:between(0, 3, 4)]
+  expect not session.type_line(each("pines 2", "pines 2 to 2")).contains("Your notes")
+  expect session.game.sheet.notes == [:between(0, 2, 2)]
+  _ = session.type_line("pines 3 to 4")
+  _ = session.type_line("pines ?")
+  expect session == valley_session()
 }
 
 test "every height from 0 to 99 can be entered at every junction that isn't posted" {
@@ -381,6 +402,7 @@ type Blunder =
   | roll(road: u8)
   | height(junction: u8, metres: u8)
   | tilt(scenery: u8, metres: u8)
+  | range(scenery: u8, low: u8, high: u8)
   | accuse(road: u8)
   | hint
 
@@ -397,6 +419,10 @@ test "following the hints solves a case, whatever was done before" (
       :roll(road) => "roll {words.road(map.roads[road % map.roads.size])}"
       :height(junction, metres) => "{words.junction(junction % map.junction_count)} {metres}"
       :tilt(scenery, metres) => "{words.scenery(scenery % map.scenery_count)} {Int(metres) % 9 - 4}"
+      :range(scenery, low, high) => {
+        ends = [low, high].map(end => Int(end) % 9 - 4).sorted()
+        "{words.scenery(scenery % map.scenery_count)} {ends[0]} to {ends[1]}"
+      }
       :accuse(road) => "accuse {words.road(map.roads[road % map.roads.size])}"
       :hint => "hint"
     })
@@ -547,4 +573,20 @@ test "a loop leaves four pairs of tilts on trek 11" {
     "fits only crags -4 with dunes -2, or crags -3 with dunes 0, or crags -2 with dunes +2, or "
       + "crags -1 with dunes +4."
   )
+}
+
+test "the hints ignore a range that's true but can't be known yet" {
+  var session = Session(:stroll, 1), unaided = Session(:stroll, 1)
+  _ = session.type_line("walls -4 to -3")
+  (hints, usual) = (session.hints(3), unaided.hints(3))
+  expect hints[0].contains("Follow the loop")
+  expect hints[0].cut_text("Follow ").1 == usual[0].cut_text("Follow ").1
+  expect hints[1..] == usual[1..] and hints[2].contains("Type roll BC ")
+}
+
+test "the hints don't read a ball whose range is already noted" {
+  (note, next) = each(("", "BC looks -2, and the ball"), ("walls -4 to -3", "Type roll AB "))
+  var session = Session(:stroll, 1)
+  for line in ["hint", "hint", "roll BC", note] { _ = session.type_line(line) }
+  expect session.type_line("hint").contains(next)
 }

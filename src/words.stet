@@ -1,10 +1,12 @@
 // How junctions, roads, sceneries and numbers are written for the player.
 import unicode/wrapping
+import ./equations { Finding }
 import ./land { Road, Roll }
 
 // Each has five letters, so that it fits on a road of the map.
 pub const scenery_names: List<Text> = ["pines", "walls", "crags", "heath", "dunes"]
 
+const screen_width = 80
 const line_width = 78.0
 
 pub fn scenery(index: Size) -> Text { scenery_names[index] }
@@ -28,6 +30,24 @@ pub fn signed(number: Int) -> Text {
   if number > 0 { "+{number}" } else { "{number}" }
 }
 
+// As in "-2 to +1", or just "-2" if the ends are the same.
+pub fn span(low: Int, high: Int) -> Text {
+  if low == high { signed(low) } else { "{signed(low)} to {signed(high)}" }
+}
+
+// A note as it's typed.
+pub fn note(of: Finding) -> Text {
+  match of {
+    :between(index, low, high) => "{scenery(index)} {span(low, high)}"
+    :apart(upper, lower, gap) => tie(upper, lower, gap)
+  }
+}
+
+pub fn tie(upper: Size, lower: Size, gap: Int) -> Text {
+  offset = if gap == 0 { "" } else { " {if gap > 0 { "+" } else { "-" }} {gap.abs()}" }
+  "{scenery(upper)} = {scenery(lower)}{offset}"
+}
+
 // Joins items as in "A, B and C".
 pub fn listed(items: [Text]) -> Text {
   if items.size < 2 { return items.join("") }
@@ -36,6 +56,31 @@ pub fn listed(items: [Text]) -> Text {
 
 pub fn paragraph(text: Str) -> Text {
   wrapping.at_spaces(text, line_width, word => F64(word.size)).join("\n")
+}
+
+// Writes the pieces after `start`. One that's too wide for the screen goes on below the first.
+pub fn rows(start: Str, pieces: [Text]) -> List<Text> {
+  var full = List<Text>(), row = copy start
+  for next in pieces {
+    if row.size + next.size <= screen_width {
+      row.add(next)
+    } else {
+      full.push(row)
+      row = " ".repeat(start.size) + next.trim_start()
+    }
+  }
+
+  full + [row]
+}
+
+// Lists the notes after `start`, and never splits one between two lines.
+pub fn note_list(start: Str, notes: [Finding]) -> Text {
+  pieces = List.filled_by(notes.size, at => {
+    (space, comma) = (if at > 0 { " " } else { "" }, if at < notes.size - 1 { "," } else { "" })
+    "{space}{note(notes[at])}{comma}"
+  })
+
+  rows(start, pieces).join("\n")
 }
 
 expect [-3, 0, 2].map(number => signed(number)) == ["-3", "0", "+2"]
