@@ -126,6 +126,11 @@ fn Reader.read_sentence(edit self, said: [Text]) {
       expect @tilt(name) == number(tilt)
     ["Your", "note", "is", "wrong:", "the", "tilt", "of", "the", name, "is", tilt] =>
       expect @tilt(name) == number(tilt)
+    ["Your", "note", "is", "wrong:", "the", "true", "gap", "is", ..] => @read_facts(said[8..])
+    ["Type", name, "?", "to", "rub", "this", "one", "out"] => _ = @tilt(name)
+    ["Type", a, "=", b, "?", "to", "rub", "this", "one", "out"] => _ = (@tilt(a), @tilt(b))
+    ["Type", _, "=", ..] => @read_facts(said[1..])
+    ["Type", name, tilt] => expect @tilt(name) == number(tilt)
     ["Type", "roll", road, .., "at", "or", "below", looks] =>
       expect number(looks) == @road(road).looks
     [name, "is", height] => {
@@ -153,6 +158,7 @@ const states_no_fact: List<Text> = [
   "That narrows no range yet, but it will with a second walk",
   "No loop adds anything simple now, so it's time for a ball",
   "You may have to fetch a ball before you're done",
+  "Another wrong note is in the way",
   "Everything adds up",
   "Type check",
 ]

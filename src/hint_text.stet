@@ -23,8 +23,7 @@ pub fn describe(hint: Hint, sheet: Sheet, balls_left: Size) -> Text {
     }
     :read_ball(roll, before, after) => paragraph("{read_ball(roll)} {news(before, after)}")
     :roll(road, needed, known) => paragraph(advise_roll(road, known, needed > balls_left))
-    :fix_note(index, tilt) =>
-      paragraph("Your note is wrong: the tilt of the {scenery(index)} is {signed(tilt)}.")
+    :fix_note(truth, can_be_noted) => fix_note(truth, can_be_noted)
     :climb(leg, answer) => paragraph(climb(leg, answer))
     :fix_road(road, answer) => paragraph(fix_road(road, answer))
     :hand_in => "Everything adds up. Type check."
@@ -136,6 +135,24 @@ fn advise_roll(road: Road, known: Notebook, is_short_of_balls: Bool) -> Text {
   warning = if is_short_of_balls { " You may have to fetch a ball before you're done." } else { "" }
   "No loop adds anything simple now, so it's time for a ball. So far, {range_of(road.scenery, known)}. Type roll "
     + "{words.road(road)} to learn whether it's above, at or below {signed(road.looks)}.{warning}"
+}
+
+// What's to be typed has a line of its own, which keeps it in one piece.
+fn fix_note(truth: Finding, can_be_noted: Bool) -> Text {
+  (fact, rub_out) = match truth {
+    :between(index, low, high) =>
+      ("the tilt of the {scenery(index)} is {words.span(low, high)}", "{scenery(index)} ?")
+    :apart(upper, lower, gap) =>
+      ("the true gap is {tie(upper, lower, gap)}", "{tie(upper, lower, 0)} ?")
+  }
+
+  remedy = if can_be_noted {
+    "Type {words.note(truth)}."
+  } else {
+    "Another wrong note is in the way.\nType {rub_out} to rub this one out."
+  }
+
+  "Your note is wrong: {fact}.\n{remedy}"
 }
 
 fn climb(leg: Leg, answer: Land) -> Text {

@@ -370,7 +370,11 @@ fn Session.obey_hints(edit self) -> List<Text> {
       [.., "Type", "check"] => return hints
       [.., "type", verb, road] => _ = @type_line("{verb} {road}")
       [.., "So", junction, "is", height] => _ = @type_line("{junction} {height}")
-      ["Your", "note", .., scenery, "is", tilt] => _ = @type_line("{scenery} {tilt}")
+      ["Your", "note", ..] => {
+        line = hint.cut_text("\nType ").1 else panic("a correction gives a line to type")
+        expect @type_line(line.trim_suffix(".").trim_suffix(" to rub this one out"))
+          .starts_with("Case: ")
+      }
       else => if said.find("roll") is some(at) {
         // Once a roll has been advised with no warning, no ball ever has to be fetched.
         is_warned = hint.replace("\n", " ").ends_with(fetch_warning)

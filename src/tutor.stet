@@ -5,7 +5,7 @@ import ./equations { Finding }
 import ./fairness { could_be, is_foregone, is_sure, is_sure_from }
 import ./land { Land, Road, Roll }
 import ./notebook { Notebook, read_roll }
-import ./notes { topic_of }
+import ./notes { topic_of, with_note, working_ranges }
 import ./sheet { Sheet, has_right_heights, is_right }
 import ./solver { is_sound, possible_lands, revealing_clue }
 import ./trials { Step, harder_step }
@@ -17,7 +17,7 @@ pub type Hint =
   | try_tilts(Step, before: Notebook, after: Notebook)
   | read_ball(Roll, before: Notebook, after: Notebook)
   | roll(Road, balls_needed: Int, known: Notebook)
-  | fix_note(scenery: Size, tilt: Int)
+  | fix_note(truth: Finding, can_be_noted: Bool)  // Another wrong note may contradict the truth.
   | climb(Leg, answer: Land)
   | fix_road(Road, answer: Land)
   | hand_in
@@ -36,9 +36,8 @@ pub spec fn Hint.is_true_of(self, land: Land, sheet: Sheet) -> Bool {
     :read_ball(roll, before, after) =>
       sheet.rolls.has(roll) and before.allows(tilts) and after.allows(tilts)
     :roll(_, _, known) => known.allows(tilts)
-    :fix_note(scenery, tilt) => tilts.get(scenery) == tilt and any note in sheet.notes {
-      topic_of(note) == (scenery, scenery) and not note.holds(tilts)
-    }
+    :fix_note(truth, _) => truth.holds(tilts)
+      and any note in sheet.notes { topic_of(note) == topic_of(truth) and not note.holds(tilts) }
     :climb(leg, answer) => answer == land and leg.is_on(land)
     :fix_road(road, answer) => answer == land
       and sheet.map.roads.has(road)
@@ -141,8 +140,8 @@ fn finishing_hint(sheet: Sheet, answer: Land) -> Hint {
   if next_climb(sheet, answer) is some(leg) {
     // A wrong note puts wrong rises all over the map, so it's mended before any height.
     if sheet.notes.first_where(note => not note.is_met_by(answer.tilts)) is some(wrong) {
-      (scenery, _) = topic_of(wrong)
-      return :fix_note(scenery, answer.tilts[scenery])
+      truth = corrected(wrong, answer.tilts)
+      return :fix_note(truth, working_ranges(with_note(sheet.notes, truth), sheet.map) is not none)
     }
 
     return :climb(leg, answer)
@@ -152,6 +151,14 @@ fn finishing_hint(sheet: Sheet, answer: Land) -> Hint {
     :fix_road(road, answer)
   } else {
     :hand_in
+  }
+}
+
+// The true tilt in place of a range, or the true gap in place of a gap.
+fn corrected(note: Finding, tilts: [Int]) -> Finding {
+  match note {
+    :between(scenery, _, _) => :between(scenery, tilts[scenery], tilts[scenery])
+    :apart(upper, lower, _) => :apart(upper, lower, tilts[upper] - tilts[lower])
   }
 }
 

@@ -31,7 +31,15 @@ test "a wrong note is mended before the heights" {
   var sheet = Sheet { ..settled_sheet(), notes: exact_notes([3, -1]) }, tutor = Tutor(sheet)
   _ = tutor.hint(sheet, 2)
   sheet.notes = exact_notes([3, 2])
-  expect tutor.hint(sheet, 2) == :fix_note(1, -1)
+  expect tutor.hint(sheet, 2) == :fix_note(:between(1, -1, -1), true)
+  sheet.notes = [:between(0, 2, 4), :between(1, 0, 2)]
+  expect tutor.hint(sheet, 2) == :fix_note(:between(1, -1, -1), true)
+  sheet.notes = [:apart(1, 0, 1)]
+  expect tutor.hint(sheet, 2) == :fix_note(:apart(1, 0, -4), true)
+
+  // The gap is right, so it ties the pines to the wrong note of the walls.
+  sheet.notes = [:between(0, 2, 2), :apart(0, 1, 4), :between(1, -2, -2)]
+  expect tutor.hint(sheet, 2) == :fix_note(:between(0, 3, 3), false)
 }
 
 test "with every height right, only the roads are left" {
