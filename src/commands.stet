@@ -1,6 +1,7 @@
 // Reads what the player types. A command that comes out of here names only things on the map.
 import ./cases { Level, Number }
 import ./land { Road, RoadMap, max_height, max_tilt }
+import ./notes { topic_of }
 import ./sheet { Entry, Sheet }
 import ./walks { all_clues }
 import ./words
@@ -24,16 +25,15 @@ pub data Mistake { message: Text }
 
 pub fn parse(line: [u8], map: RoadMap) -> Command {
   text = line.utf8() else fail Mistake { message: "That line isn't text that I can read." }
-  typed = text.lower_ascii()
-    .split_in(separators)
-    .filter(word => not word.is_empty())
-    .map(word => copy word)
+  lowered = text.lower_ascii()
+  typed = lowered.split_in(separators).filter(word => not word.is_empty()).map(word => copy word)
   verb = typed.first() else return :map
   rest = typed[1..]
 
   // This comes first, since M is a junction as well as short for map.
   if words.scenery_names.has(verb)
       or (verb.size == 1 and rest.first() is some(value) and is_value(value)) {
+    if typed.chunks(2).any(pair => begins_gap(pair)) { return :write([parse_gap(lowered, map)]) }
     if typed.has("to") { return :write([parse_range(typed, map)]) }
     return :write(typed.chunks(2).map(pair => parse_entry(pair, map)))
   }
@@ -119,6 +119,39 @@ fn parse_range(typed: [Text], map: RoadMap) -> Entry {
   fail Mistake {
     message: "A range has two whole numbers from {-max_tilt} to {max_tilt}, with the lower first.",
   }
+}
+
+// The second word may run on, as it does in "pines=walls+3".
+fn begins_gap(pair: [Text]) -> Bool {
+  pair is [first, second]
+    and words.scenery_names.has(first)
+    and words.scenery_names.any(name => second.starts_with(name))
+}
+
+// This reads the line itself, since elsewhere = only separates words.
+fn parse_gap(line: Str, map: RoadMap) -> Entry {
+  misshapen = Mistake { message: "A gap takes a line of its own, as in pines = walls + 3." }
+  (left, some(right)) = line.cut('=') else fail misshapen
+  first = left.trim()
+  if not words.scenery_names.has(first) { fail misshapen }
+  second =
+    words.scenery_names.first_where(name => right.trim().starts_with(name)) else fail misshapen
+
+  (upper, lower) = (parse_scenery(first, map), parse_scenery(second, map))
+  if upper == lower {
+    fail Mistake { message: "A gap is between two different sceneries." }
+  }
+
+  offset = right.trim().trim_prefix(second).trim()
+  if offset == "?" { return :rub_out(topic_of(:apart(upper, lower, 0))) }
+  :note(:apart(upper, lower, parse_offset(offset) else fail misshapen))
+}
+
+// As in "+ 3" or "-3". Nothing at all means 0.
+fn parse_offset(offset: Str) -> Int? {
+  sign = offset.get(0) else return 0
+  if sign is not '+' | '-' { return none }
+  "{offset[..1]}{offset[1..].trim()}".to_int()
 }
 
 fn parse_scenery(name: Str, map: RoadMap) -> Size {

@@ -2,7 +2,7 @@
 import ./cases { Case }
 import ./fairness { could_be, is_foregone, is_sure, is_sure_from }
 import ./land { Land, Road, Roll }
-import ./notes { exact_notes }
+import ./notes { exact_notes, working_ranges }
 import ./sheet { Entry, Sheet, has_right_heights, is_right }
 import ./solver { is_sound }
 import ./tutor { Hint, Tutor }
@@ -34,7 +34,7 @@ pub type Game {
   claim every method except [write, give_up] { @sheet.has_same_entries(old @sheet) }
 
 pub type Status = open | solved | given_up
-pub type Refusal = no_balls_left | balls_in_hand | case_closed
+pub type Refusal = no_balls_left | balls_in_hand | case_closed | no_possible_tilts
 pub type Verdict = unfinished | wrong_heights | wrong_roads | right
 
 pub fn Game.new(case: Case) -> Game {
@@ -77,8 +77,12 @@ pub fn Game.fetch_ball(edit self) {
   @balls_fetched += 1
 }
 
+// The entries are judged by where they end up, so one may clash with a note that the next replaces.
 pub fn Game.write(edit self, entries: [Entry]) {
-  for entry in entries { @sheet.write(entry) }  // allow(slow-guard): a map has few posts
+  var draft = @sheet
+  for entry in entries { draft.write(entry) }  // allow(slow-guard): a map has few posts
+  if working_ranges(draft.notes, draft.map) is none { fail Refusal.no_possible_tilts }
+  @sheet = draft
 }
 
 pub fn Game.hint(edit self) -> Hint {

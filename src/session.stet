@@ -2,6 +2,7 @@
 import ./cases { Case, Level, Number }
 import ./commands { Command }
 import ./drawing
+import ./equations { Finding }
 import ./game { Game, Refusal }
 import ./hint_text
 import ./land { Road, max_tilt }
@@ -49,7 +50,7 @@ pub fn Session.answer(edit self, line: [u8], fresh_number: Number) -> Reply {
     return :say(paragraph(mistake.message))
   }
 
-  @obey(command, fresh_number) catch refusal { :say(explain(refusal)) }
+  @obey(command, fresh_number) catch refusal { :say(explain(refusal, @game.sheet.notes)) }
 }
 
 fn Session.obey(edit self, command: Command, fresh_number: Number) -> Reply {
@@ -100,10 +101,21 @@ table needs_open_case(command: Command) -> Bool {
   :walk(_) or :map or :help or :rules or :quit or :new_case(_, _)      => false
 }
 
-table explain(refusal: Refusal) -> Str {
-  :no_balls_left => "You have no balls left. If you need another, type fetch."
-  :balls_in_hand => "You still have a ball in hand."
-  :case_closed   => "This case is closed. Type new for another."
+fn explain(refusal: Refusal, notes: [Finding]) -> Text {
+  match refusal {
+    :no_balls_left => "You have no balls left. If you need another, type fetch."
+    :balls_in_hand => "You still have a ball in hand."
+    :case_closed => "This case is closed. Type new for another."
+    :no_possible_tilts => {
+      kept = if notes.is_empty() {
+        "You have no notes."
+      } else {
+        words.note_list("Your notes: ", notes)
+      }
+
+      "That would leave no possible tilts from {-max_tilt} to +{max_tilt}, so nothing is written.\n{kept}"
+    }
+  }
 }
 
 fn Session.overview(self) -> Text {

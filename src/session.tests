@@ -66,6 +66,20 @@ test "a mistyped line is explained, and changes nothing" {
     ("pines 0 to 5", "A range has two whole numbers"),
     ("pines ? to 1", "A range has two whole numbers"),
     ("crags 0 to 1", "The sceneries here are pines and walls."),
+    ("pines walls + 3", "A gap takes a line of its own, as in pines = walls + 3."),
+    ("pines = walls 3", "A gap takes a line of its own"),
+    ("pines = walls +", "A gap takes a line of its own"),
+    ("pines = walls + -3", "A gap takes a line of its own"),
+    ("pines = walls + 0 3", "A gap takes a line of its own"),
+    ("pines = walls + 3 ?", "A gap takes a line of its own"),
+    ("pines = wallsé", "A gap takes a line of its own"),
+    ("pines = walls + 99999999999999999999", "A gap takes a line of its own"),
+    ("pines = walls + 3 b 19", "A gap takes a line of its own"),
+    ("b 19 pines = walls", "A gap takes a line of its own"),
+    ("pines = 1 walls = pines", "A gap takes a line of its own"),
+    ("pines = pines", "A gap is between two different sceneries."),
+    ("pines = crags", "The sceneries here are pines and walls."),
+    ("crags = pines ?", "The sceneries here are pines and walls."),
     ("crags 1", "The sceneries here are pines and walls."),
     ("accuse", "Name each road by its two ends, as in accuse AB."),
     ("accuse ab c", "Name each road"),
@@ -113,8 +127,8 @@ test "every example in the answer to a mistake can be typed on the map in hand" 
     _ = commands.parse(example, map) catch _ { refused.push(example) }
   }
 
-  // There's one each for roll, accuse, pardon, walk, new, a height and a tilt.
-  expect examples.size == 7 and refused == []
+  // There's one each for roll, accuse, pardon, walk, new, a height, a tilt, a range and a gap.
+  expect examples.size == 9 and refused == []
 }
 
 test "junction H with its height left off is a mistake, and doesn't cost a hint" {
@@ -216,6 +230,38 @@ test "a range replaces its scenery's earlier one, and is rubbed out like a tilt"
   expect session == valley_session()
 }
 
+test "a gap is read with or without spaces, and replaces one that was named the other way round" {
+  (line, gap) = each(
+    ("pines = walls + 3", 3),
+    ("pines=walls+3", 3),
+    (" Pines =WALLS -3 ", -3),
+    ("pines= walls- 8", -8),
+    ("pines = walls", 0),
+    ("pines = walls - 0", 0),
+  )
+
+  var session = valley_session()
+  _ = session.type_line("walls = pines + 1")
+  _ = session.type_line(line)
+  expect session.game.sheet.notes == [:apart(0, 1, gap)]
+  _ = session.type_line(each("pines = walls ?", "walls=pines?"))
+  expect session == valley_session()
+}
+
+test "an = before a number is still only a separator" {
+  var session = valley_session()
+  _ = session.type_line("pines = -2, walls=1")
+  expect session.game.sheet.notes == [:between(0, -2, -2), :between(1, 1, 1)]
+}
+
+test "a gap that's too wide for any tilts is refused" {
+  var session = valley_session()
+  gap = each("+ 9", "- 9", "+ 9223372036854775807", "- 9223372036854775808")
+  expect session.type_line("pines = walls {gap}")
+    == "That would leave no possible tilts from -4 to +4, so nothing is written. You have no notes."
+  expect session == valley_session()
+}
+
 test "every height from 0 to 99 can be entered at every junction that isn't posted" {
   // This map has the junction M, whose letter is also a command.
   var session = Session(:trek, 12)
@@ -246,7 +292,10 @@ test "the right heights and roads solve the case, and close it" {
   expect session.type_line("check")
     == "Solved! The tilts are pines +3 and walls -1, and balls seem to roll uphill on AB. "
       + "A flawless survey. Type new for another case, or new ramble for a harder one."
-  for line in ["b 1", "roll ab", "fetch", "hint", "pardon ab", "check", "reveal"] {
+  for line in [
+    "b 1", "pines 0 to 1", "pines = walls + 9", "roll ab", "fetch", "hint", "pardon ab", "check",
+    "reveal",
+  ] {
     expect session.type_line(line).starts_with("This case is closed.")
   }
 
@@ -407,6 +456,7 @@ type Blunder =
   | height(junction: u8, metres: u8)
   | tilt(scenery: u8, metres: u8)
   | range(scenery: u8, low: u8, high: u8)
+  | gap(upper: u8, lower: u8, metres: u8)
   | accuse(road: u8)
   | hint
 
@@ -427,6 +477,8 @@ test "following the hints solves a case, whatever was done before" (
         ends = [low, high].map(end => Int(end) % 9 - 4).sorted()
         "{words.scenery(scenery % map.scenery_count)} {ends[0]} to {ends[1]}"
       }
+      :gap(upper, lower, metres) =>
+        words.tie(upper % map.scenery_count, lower % map.scenery_count, Int(metres) % 9 - 4)
       :accuse(road) => "accuse {words.road(map.roads[road % map.roads.size])}"
       :hint => "hint"
     })
@@ -437,7 +489,8 @@ test "following the hints solves a case, whatever was done before" (
 
 const vocabulary: List<Text> = [
   "roll", "walk", "accuse", "pardon", "fetch", "hint", "check", "reveal", "pines", "dunes", "a",
-  "b", "z", "ab", "bc", "be", "-", "?", "-4", "0", "99", "é", "",
+  "b", "z", "ab", "bc", "be", "-", "?", "-4", "0", "99", "é", "", "to", "=", "walls", "=walls",
+  "+3",
 ]
 
 test "any jumble of the game's words is obeyed, or else changes nothing" (
@@ -593,4 +646,67 @@ test "the hints don't read a ball whose range is already noted" {
   var session = Session(:stroll, 1)
   for line in ["hint", "hint", "roll BC", note] { _ = session.type_line(line) }
   expect session.type_line("hint").contains(next)
+}
+
+// Returns the answer to the last of these lines, which have semicolons between them.
+fn Session.type_lines(edit self, lines: Str) -> Text {
+  var reply = ""
+  for line in lines.split(';') { reply = @type_line(line) }
+  reply
+}
+
+test "a line that contradicts the notes is refused whole, and shows them" {
+  var session = Session(:stroll, 1)
+  _ = session.type_lines("pines = walls + 3; walls -3")
+  before = copy session
+  for line in ["pines 2", "walls 2", "A 50 pines 4", "pines 1 to 4"] {
+    expect session.type_line(line).ends_with("written. Your notes: pines = walls + 3, walls -3")
+    expect session == before
+  }
+
+  for line in ["pines 1 to 0", "pines -5 to 0", "pines = pines", "pines = crags", "pines walls 3"] {
+    _ = session.type_line(line)
+    expect session == before
+  }
+
+  expect session.type_line("pines 0").starts_with("Case: ")
+  expect session.type_line("pines 1").starts_with("That would leave no possible tilts")
+  expect session.type_line("pines 1 walls -2").ends_with("Working ranges: pines +1, walls -2")
+}
+
+const trek_95_notes = "dunes -4; pines = crags + 2; walls = heath - 7"
+
+test "a note for every scenery and every pair fits on the screen, and reveal replaces them all" {
+  var session = Session(:trek, 95)
+  names = words.scenery_names
+  for at, name in names {
+    _ = session.type_line("{name} -4 to +3")
+    for below, other in names[..at] { _ = session.type_line("{name} = {other} + {at - below}") }
+  }
+
+  expect session.game.sheet.notes.size == 15
+  for line in ["map", "hint", "pines 4"] {
+    :say(reply) = session.answer(line, 77) else panic("it doesn't end the game")
+    expect reply.lines().all(row => row.size <= 80)
+    expect session.game.sheet.notes.all(note => reply.contains(words.note(note)))
+  }
+
+  var unaided = Session(:trek, 95)
+  expect session.type_line("reveal") == unaided.type_line("reveal")
+  _ = session.type_lines("new; pines = walls; new trek 95")
+  expect session == Session(:trek, 95)
+}
+
+test "the hints skip the gaps that have been deduced" {
+  var trek = Session(:trek, 95), stroll = Session(:stroll, 1)
+  expect trek.type_lines("{trek_95_notes}; hint").contains("Follow the loop A-B-C-G-K-O-N-J-I-E-A,")
+  expect stroll.type_lines("pines = walls + 3; hint").contains("Type roll BC ")
+}
+
+test "the hints ignore a gap that's wrong, or true but not yet known" {
+  var session = Session(:trek, 27), unaided = Session(:trek, 27)
+  tilts = session.game.case.land.tilts
+  _ = session.type_line(words.tie(0, 1, tilts[0] - tilts[1] + each(0, 1)))
+  expect session.game.sheet.notes.size == 1
+  for _ in 0..9 { expect session.game.hint() == unaided.game.hint() }
 }
