@@ -46,6 +46,46 @@ pub fn possible_lands(map: RoadMap) -> List<Land> {
   possible
 }
 
+// The heights that are reached from the posts along the roads whose tilt is given, or none if those
+// roads don't add up.
+pub fn filled_heights(map: RoadMap, tilts: [Int?]) -> List<Int?>? {
+  var heights: List<Int?> = List.filled(map.junction_count, none)
+  var waiting = map.posts.map(post => (post.junction, post.height))
+  while waiting.pop() is some((here, height)) {
+    if heights[here] is some(earlier) {
+      if earlier != height { return none }
+      continue
+    }
+
+    heights[here] = height
+    for road in map.roads {
+      tilt = tilts[road.scenery] else continue
+      if road.from == here { waiting.push((road.to, height + road.looks - tilt)) }
+      if road.to == here { waiting.push((road.from, height - road.looks + tilt)) }
+    }
+  }
+
+  heights
+}
+
+// How far a loop or a walk between posts is from adding up. Returns none if it's neither, or if it
+// takes a road whose tilt isn't given.
+pub fn out_by(map: RoadMap, stops: [Size], tilts: [Int?]) -> Int? {
+  (start, end) = (stops[0], stops[stops.size - 1])
+  var error = 0
+  if start != end {
+    error = (try map.posted_height(start)) - (try map.posted_height(end))
+  }
+
+  for at in 1..stops.size {
+    road = try map.road_between(stops[at - 1], stops[at])
+    rise = road.looks - try tilts[road.scenery]
+    error += if road.to == stops[at] { rise } else { -rise }
+  }
+
+  error.abs()
+}
+
 pub fn agrees_with(land: Land, roll: Roll) -> Bool {
   rise = land.heights[roll.road.to] - land.heights[roll.road.from]
   match roll.slope {

@@ -117,13 +117,24 @@ fn heights_from(map: RoadMap, tilts: [Int]) -> List<Int>? {
 
   claim if result is not none { tilts_settle_heights(map) }
 
+  found = carry_heights(map, tilts.map(tilt => some(tilt)))
+  if found.has(none) { return none }
+  found.map(height => height else panic("every junction was reached"))
+}
+
+// The heights that are reached from the posts, along the roads whose tilt is given. They mean
+// nothing if those roads don't add up.
+pub fn carry_heights(map: RoadMap, tilts: [Int?]) -> List<Int?> {
+  claim are_right(result, map, tilts) and follow_from_tilts(result, map)
+
   var found = List.filled_by(map.junction_count, junction => map.posted_height(junction))
   for _ in 0..map.junction_count {
     invariant are_right(found, map, tilts)
     invariant follow_from_tilts(found, map)
 
     for road in map.roads {
-      rise = road.looks - tilts[road.scenery]
+      tilt = tilts[road.scenery] else continue
+      rise = road.looks - tilt
       if found[road.from] is some(height) {
         found[road.to] = height + rise
       } else if found[road.to] is some(height) {
@@ -132,17 +143,19 @@ fn heights_from(map: RoadMap, tilts: [Int]) -> List<Int>? {
     }
   }
 
-  if found.has(none) { return none }
-  found.map(height => height else panic("every junction was reached"))
+  found
 }
 
-spec fn are_right(found: [Int?], map: RoadMap, tilts: [Int]) -> Bool {
+// Whether each number that's given is the true one.
+pub spec fn agree(given: [Int?], truth: [Int]) -> Bool {
+  given.size == truth.size and every at, entry in given {
+    if entry is some(number) { number == truth[at] }
+  }
+}
+
+spec fn are_right(found: [Int?], map: RoadMap, tilts: [Int?]) -> Bool {
   found.size == map.junction_count and every land: Land {
-    if land.fits(map) and land.tilts == tilts {
-      every junction, entry in found {
-        if entry is some(height) { height == land.heights[junction] }
-      }
-    }
+    if land.fits(map) and agree(tilts, land.tilts) { agree(found, land.heights) }
   }
 }
 
