@@ -13,6 +13,7 @@ pub type Command =
   | quit
   | roll(Road)
   | fetch
+  | fill
   | hint
   | walk(stops: List<Size>)
   | check
@@ -46,6 +47,7 @@ pub fn parse(line: [u8], map: RoadMap) -> Command {
     "quit" | "q" | "exit" => alone(:quit, verb, rest)
     "roll" | "r" => :roll(parse_one_road(rest, map))
     "fetch" => alone(:fetch, verb, rest)
+    "fill" => alone(:fill, verb, rest)
     "accuse" => :write(parse_roads(verb, rest, map).map(road => Entry.accuse(road)))
     "pardon" => :write(parse_roads(verb, rest, map).map(road => Entry.pardon(road)))
     "walk" | "w" => :walk(parse_walk(rest, map))

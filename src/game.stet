@@ -1,6 +1,7 @@
 // One case in play. It uses no ports, and leaves the wording of its answers to the session.
 import ./cases { Case }
 import ./fairness { could_be, is_foregone, is_sure, is_sure_from }
+import ./filling { Snag, reached_heights }
 import ./land { Land, Road, Roll }
 import ./notes { exact_notes, working_ranges }
 import ./sheet { Entry, Sheet, has_right_heights, is_right }
@@ -30,11 +31,11 @@ pub type Game {
   claim every method { @case == old @case }
   // There's no way to win but by handing in an answer.
   claim every method except [check, give_up] { @status == old @status }
-  // What the player has written stays until they change it or give up.
-  claim every method except [write, give_up] { @sheet.has_same_entries(old @sheet) }
+  // What the player has written stays until they change it, fill in over it or give up.
+  claim every method except [write, fill, give_up] { @sheet.has_same_entries(old @sheet) }
 
 pub type Status = open | solved | given_up
-pub type Refusal = no_balls_left | balls_in_hand | case_closed | no_possible_tilts
+pub type Refusal = no_balls_left | balls_in_hand | case_closed | no_possible_tilts | cant_fill(Snag)
 pub type Verdict = unfinished | wrong_heights | wrong_roads | right
 
 pub fn Game.new(case: Case) -> Game {
@@ -83,6 +84,21 @@ pub fn Game.write(edit self, entries: [Entry]) {
   for entry in entries { draft.write(entry) }  // allow(slow-guard): a map has few posts
   if working_ranges(draft.notes, draft.map) is none { fail Refusal.no_possible_tilts }
   @sheet = draft
+}
+
+// Writes each height that the notes lead to. Returns the junctions that they don't reach.
+pub fn Game.fill(edit self) -> List<Size> {
+  heights = reached_heights(@sheet.map, @sheet.notes) catch snag { fail Refusal.cant_fill(snag) }
+  var unreached = List<Size>()
+  for junction, height in heights {
+    if height is none {
+      unreached.push(junction)
+    } else if @sheet.map.posted_height(junction) is none {
+      @sheet.write(:height(junction, height))
+    }
+  }
+
+  unreached
 }
 
 pub fn Game.hint(edit self) -> Hint {

@@ -3,9 +3,10 @@ import ./cases { Case, Level, Number }
 import ./commands { Command }
 import ./drawing
 import ./equations { Finding }
+import ./filling { Snag }
 import ./game { Game, Refusal }
 import ./hint_text
-import ./land { Road, max_tilt }
+import ./land { Road, max_height, max_tilt }
 import ./ledger
 import ./manual
 import ./words { paragraph }
@@ -40,6 +41,7 @@ pub fn Session.answer(edit self, line: [u8], fresh_number: Number) -> Reply {
       :roll(_) => was_open and is_open and keeps_entries
       :fetch | :hint => was_open and is_open and keeps_rolls and keeps_entries
       :write(_) => was_open and is_open and keeps_rolls
+      :fill => was_open and is_open and keeps_rolls and @game.sheet.notes == old @game.sheet.notes
       :check => was_open and keeps_rolls and keeps_entries
       :reveal_answer => was_open and keeps_rolls
       :new_case(_, _) => true
@@ -79,6 +81,7 @@ fn Session.obey(edit self, command: Command, fresh_number: Number) -> Reply {
       @game.write(entries)
       @overview()
     }
+    :fill => @fill()
     :walk(stops) => ledger.describe(@game.sheet.map, stops)
     :hint => {
       hint = @game.hint()
@@ -97,8 +100,8 @@ fn Session.obey(edit self, command: Command, fresh_number: Number) -> Reply {
 }
 
 table needs_open_case(command: Command) -> Bool {
-  :roll(_) or :fetch or :hint or :write(_) or :check or :reveal_answer => true
-  :walk(_) or :map or :help or :rules or :quit or :new_case(_, _)      => false
+  :roll(_) or :fetch or :hint or :write(_) or :fill or :check or :reveal_answer => true
+  :walk(_) or :map or :help or :rules or :quit or :new_case(_, _)               => false
 }
 
 fn explain(refusal: Refusal, notes: [Finding]) -> Text {
@@ -106,6 +109,7 @@ fn explain(refusal: Refusal, notes: [Finding]) -> Text {
     :no_balls_left => "You have no balls left. If you need another, type fetch."
     :balls_in_hand => "You still have a ball in hand."
     :case_closed => "This case is closed. Type new for another."
+    :cant_fill(snag) => paragraph("Nothing is filled in. {explain_snag(snag)}")
     :no_possible_tilts => {
       kept = if notes.is_empty() {
         "You have no notes."
@@ -115,6 +119,17 @@ fn explain(refusal: Refusal, notes: [Finding]) -> Text {
 
       "That would leave no possible tilts from {-max_tilt} to +{max_tilt}, so nothing is written.\n{kept}"
     }
+  }
+}
+
+fn explain_snag(snag: Snag) -> Text {
+  match snag {
+    :out_by(clue, metres) => {
+      kind = if clue.is_loop() { "loop" } else { "walk between posts" }
+      "By your notes, the {kind} {words.walk(clue.stops)} is out by {metres.with_noun("metre", "metres")}."
+    }
+    :out_of_range(junction, height) => "By your notes, {words.junction(junction)} would be {height}, and heights are from 0 to {max_height}."
+    :only_posts => "Your notes reach no junction but the posts. A road is followed only if its scenery is down to one tilt."
   }
 }
 
@@ -130,6 +145,12 @@ fn Session.roll(edit self, road: Road) -> Text {
     (roll.slope is :falls and road.looks > 0) or (roll.slope is :climbs and road.looks < 0)
   wonder = if seems_uphill { " You would swear that it rolled uphill!" } else { "" }
   paragraph("The ball {words.roll(roll)}.{wonder} Balls left: {@game.balls_left()}.")
+}
+
+fn Session.fill(edit self) -> Text {
+  unreached = @game.fill().map(junction => words.junction(junction))
+  if unreached.is_empty() { return @overview() }
+  "{@overview()}\n\n{paragraph("Your notes don't reach {words.listed(unreached)}.")}"
 }
 
 fn Session.check(edit self) -> Text {
