@@ -144,6 +144,9 @@ fn Reader.read_sentence(edit self, said: [Text]) {
       @read_facts(parts[1])
     }
     ["So", name, "is", height] => expect number(height) == heights[junction(name[0])]
+    ["Shortcut:", "type", .., ",", "then", "type", "fill"] => {
+      for pair in said[2..said.size - 4].chunks(2) { expect @tilt(pair[0]) == number(pair[1]) }
+    }
     ["It's", "deceptive", ",", "so", "type", "accuse", road] =>
       expect @road(road).looks * @rise(road) < 0
     ["No", "ball", "seems", "to", "roll", "uphill", .., "pardon", road] =>
@@ -159,6 +162,7 @@ const states_no_fact: List<Text> = [
   "No loop adds anything simple now, so it's time for a ball",
   "You may have to fetch a ball before you're done",
   "Another wrong note is in the way",
+  "Shortcut: type fill",
   "Everything adds up",
   "Type check",
 ]

@@ -24,7 +24,7 @@ pub fn describe(hint: Hint, sheet: Sheet, balls_left: Size) -> Text {
     :read_ball(roll, before, after) => paragraph("{read_ball(roll)} {news(before, after)}")
     :roll(road, needed, known) => paragraph(advise_roll(road, known, needed > balls_left))
     :fix_note(truth, can_be_noted) => fix_note(truth, can_be_noted)
-    :climb(leg, answer) => paragraph(climb(leg, answer))
+    :climb(leg, answer) => "{paragraph(climb(leg, answer))}\n{shortcut(sheet, answer)}"
     :fix_road(road, answer) => paragraph(fix_road(road, answer))
     :hand_in => "Everything adds up. Type check."
   }
@@ -160,6 +160,19 @@ fn climb(leg: Leg, answer: Land) -> Text {
   "{junction(leg.from)} is {from}. The road from there to {junction(leg.to)} truly rises "
     + "{ledger.true_rise(leg)}, and {scenery(leg.scenery)} = {signed(answer.tilts[leg.scenery])}, "
     + "which makes {signed(to - from)}. So {junction(leg.to)} is {to}."
+}
+
+// The hints have mended every wrong note by now, so the true tilts contradict none.
+fn shortcut(sheet: Sheet, answer: Land) -> Text {
+  var missing = List<Text>()
+  for index, range in sheet.working_ranges() {
+    if not range.is_settled() {
+      missing.push("{scenery(index)} {signed(answer.tilts[index])}")
+    }
+  }
+
+  if missing.is_empty() { return "Shortcut: type fill." }
+  "Shortcut: type {missing.join(" ")}, then type fill."
 }
 
 fn fix_road(road: Road, answer: Land) -> Text {

@@ -378,6 +378,7 @@ test "hints talk a player through the valley" {
     .ends_with("is less than +4. With all that's known so far, pines = +3 and walls = -1.")
   expect session.type_line("hint")
     == "A is 20. The road from there to B truly rises +2 - pines, and pines = +3, which makes -1. So B is 19."
+      + " Shortcut: type pines +3 walls -1, then type fill."
   _ = session.type_line(valley_heights)
   expect session.type_line("hint")
     == "AB looks +2, and truly rises -1. It's deceptive, so type accuse AB."
@@ -408,18 +409,23 @@ fn Session.follow_hints(edit self) -> Text {
   @type_line("check")
 }
 
-// Does what the hints say, going only by their words, until they say to check. Returns them all.
+// Does what the hints say, going only by their words, until they say to check. Returns them all,
+// less their shortcuts.
 fn Session.obey_hints(edit self) -> List<Text> {
   var hints = List<Text>(), has_enough_balls = false
   for _ in 0..100 {
     :say(hint) = @answer("hint", 77) else panic("a hint doesn't end the game")
     fact_check.expect_true(hint, @game.case)
-    hints.push(hint)
-    said = hint.replace(".", "").words().map(word => copy word)
+    (advice, shortcut) = hint.cut_text("\nShortcut: ")
+    hints.push(advice)
+    said = advice.replace(".", "").words().map(word => copy word)
     match said {
       [.., "Type", "check"] => return hints
       [.., "type", verb, road] => _ = @type_line("{verb} {road}")
-      [.., "So", junction, "is", height] => _ = @type_line("{junction} {height}")
+      [.., "So", junction, "is", height] => {
+        @expect_working_shortcut(shortcut else panic("a height comes with a shortcut"))
+        _ = @type_line("{junction} {height}")
+      }
       ["Your", "note", ..] => {
         line = hint.cut_text("\nType ").1 else panic("a correction gives a line to type")
         expect @type_line(line.trim_suffix(".").trim_suffix(" to rub this one out"))
@@ -439,13 +445,23 @@ fn Session.obey_hints(edit self) -> List<Text> {
   panic("the hints go round in circles")
 }
 
+// Tries it on a copy, as in "type pines +3 walls -1, then type fill."
+fn Session.expect_working_shortcut(self, shortcut: Str) {
+  var hasty = copy self
+  for line in shortcut.trim_prefix("type ").trim_suffix(".").split_text(", then type ") {
+    expect hasty.type_line(line).starts_with("Case: ")
+  }
+
+  expect hasty.game.sheet.heights == @game.case.land.heights.map(height => some(height))
+}
+
 test "following the hints solves a case with the balls that were given" {
   var session = Session(each(Level.all), each(1..=15))
   verdict = session.follow_hints()
   expect verdict.starts_with("Solved!") and not verdict.contains("fetched")
 }
 
-test "the hints of trek 1 and hike 38, which have no harder walk, are unchanged to the last line" {
+test "the hints of trek 1 and hike 38, which have no harder walk, are unchanged but for shortcuts" {
   (level, number, checksum) = each((Level.trek, 1, 680_568_289), (Level.hike, 38, 839_502_749))
   var session = Session(level, number), sum = 0
   for byte in session.obey_hints().join("\n").bytes { sum = (sum * 131 + byte) % 1_000_000_007 }
@@ -806,4 +822,32 @@ test "a loop that's out doesn't stop fill, if it can't be reached" {
   expect session.type_lines("pines 1 walls 0 heath 0; fill").contains("(D 37)")
   _ = session.type_line("dunes -4")
   expect session.refused_fill() == "By your notes, the loop I-J-N-M-I is out by 7 metres."
+}
+
+test "the shortcut notes just the tilts that aren't down to one value" {
+  (notes, shortcut) = each(
+    ("", "pines 0 walls -3, then type fill."),
+    ("pines = walls + 3; walls -4 to -3", "pines 0 walls -3, then type fill."),
+    ("pines 0", "walls -3, then type fill."),
+    ("pines = walls + 3; walls -3", "fill."),
+  )
+
+  var session = Session(:stroll, 1)
+  _ = session.type_lines("roll BC; roll AB; hint; hint; hint; hint; {notes}")
+  expect session.type_line("hint").ends_with("So A is 69. Shortcut: type {shortcut}")
+}
+
+test "the hints mend notes that prop each other up, before they give a height" {
+  var session = Session(:stroll, 1)
+  _ = session.type_lines("pines = walls + 1; walls 2; pines 2 to 4")
+  var follower = copy session
+  corrections = follower.obey_hints().filter(hint => hint.starts_with("Your note is wrong"))
+  expect corrections.map(hint => copy hint.cut_text("\nType ").1 else panic("it gives a line"))
+    == ["pines ? to rub this one out.", "pines = walls ? to rub this one out.", "walls -3."]
+
+  _ = session.type_lines("hint; hint; hint; roll BC; hint; hint; roll AB; hint")
+  _ = session.type_lines("hint; pines ?; hint; pines = walls ?; hint; walls -3")
+  expect session.type_line("hint").ends_with("Shortcut: type pines 0, then type fill.")
+  _ = session.type_lines("pines 0; fill")
+  expect session.game.sheet.heights == stroll_1_heights
 }
