@@ -25,11 +25,34 @@ its scenery. Each tilt is a whole number from -4 to +4, and B's height is posted
 | Type | And you learn |
 |-|-|
 | `walk BCFEB` | This loop has to come back to its height, so the pines tilt by 3 more than the walls. |
+| `pines = walls + 3` | The map, with that gap noted. BC shows "so -3 to +2", which is what it may truly rise. |
 | `roll BC` | The ball seems to roll uphill, to B. So the walls tilt by less than -2. |
+| `walls -4 to -3` | With that range noted, the pines are -1 to 0. |
 | `roll AB` | It rolls to B, so the walls tilt by more than -4. They're -3, and the pines are 0. |
-| `A 69 C 69 D 69 E 70 F 72` | The map, with your heights. |
+| `walls -3` | Every road shows its true rise. |
+| `fill` | The map, with every height. You could also type them, as in `A 69 C 69`. |
 | `accuse BC` | The map, with that road marked. |
 | `check` | Solved! |
+
+## Notes and fill
+| To note | Type | To rub it out |
+|-|-|-|
+| A tilt | `pines -2` | `pines ?` |
+| A range | `pines -2 to +1` | `pines ?` |
+| A gap | `pines = walls + 3`, `pines = walls - 3` or `pines = walls` | `pines = walls ?` |
+
+A range or a gap takes a line of its own. A note replaces any earlier one on the same scenery, or the
+same pair. A scenery's *working range* is every tilt that it can have if all your notes are true, and
+its roads show their true rise by that. While you have a gap or a range, your notes and the working
+ranges are listed under the map. A wrong note is accepted, but a line that would leave no possible
+tilts is refused.
+
+`fill` starts from the posts, follows each road whose working range is one value, and writes the heights
+that it reaches, over yours. It changes nothing, and says why, if those roads don't add up, if a height
+would be outside 0 to 99, or if it reaches only the posts. Notes and `fill` never go on your record.
+
+Hints skip what you've rightly deduced and noted, and ignore a lucky guess. Before they give a height,
+they correct any wrong note, with a line to type. With each height, they offer a shortcut by `fill`.
 
 ## What's proved
 The proofs are about the game's values, and stop short of the text that you type and read. They say
@@ -87,6 +110,7 @@ nothing of a call that crashes or never ends.
 | fairness | What it means that you never have to guess, for the proofs |
 | walks, equations, notebook, solver, trials | Deduction from loops, posts and balls |
 | planner, adviser | Where to roll: by simple steps to pick a case, and with the fewest balls for a hint |
+| notes, filling | What follows from the player's notes alone: working ranges, and heights |
 | sheet, game, tutor | What the player has seen and written, a case in play, and the choice of hint |
 | commands, session, main | Lines in, and lines out |
 | drawing, ledger, hint_text, manual, words | What's printed |

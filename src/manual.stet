@@ -32,12 +32,26 @@ pub const rules = """
 
   You never have to guess, but you have only a few balls. Work out the loops
   first, and then roll where every outcome would narrow things down.
+
+  You need no paper. Note a gap that a loop shows, as in pines = walls + 3, and
+  a range that a ball shows, as in walls -4 to -3. A scenery's WORKING RANGE is
+  every tilt that it can have if all your notes are true, and its roads show
+  their true rise by that. Only your notes narrow it. They may be wrong, but a
+  line that would make them contradict one another is refused.
+
+  Type fill to carry the posted heights along each road whose working range is
+  one value. It writes over your heights, unless those roads don't add up or a
+  height would be outside 0 to 99. Notes and fill never go on your record.
   """
 
 pub const help = """
   B 41  C 39            fill in heights, one or several; B ? rubs one out
   accuse AB BE          name deceptive roads, shown by !; pardon AB undoes it
   pines -2              note a tilt; its roads then show a true rise, as "so +1"
+  pines -2 to +1        note a range; pines ? rubs out a tilt or a range
+  pines = walls + 3     note a gap, with +, - or neither; pines = walls ? rubs
+                        it out. A range or a gap takes a line of its own
+  fill                  write the heights that follow from the posts and notes
   walk ABEDA            add up the roads of a loop, or of any other walk
   roll AB               roll a ball on the road from A to B
   fetch                 get a ball back when you've none left (it's counted)

@@ -29,6 +29,12 @@ test "the player is told the true range of the tilts, the balls in hand and the 
   expect session.type_line("help").contains("roll a ball on the road from A to B")
 }
 
+test "help and rules teach ranges, gaps and fill, within 80 columns" {
+  text = each(manual.help, manual.rules)
+  expect [" to ", "pines = walls + 3", "fill "].all(lesson => text.contains(lesson))
+  expect text.contains("range") and text.lines().all(line => line.size <= 80)
+}
+
 test "the top level has no harder one to offer" {
   expect invitation(:trek) == "Type new for another case."
 }

@@ -19,12 +19,20 @@ done
 { printf 'walk '; yes AB | head -n 500000 | tr -d '\n'; echo A; } | "$PROGRAM" --case 1 > out
 grep -q 'The tilts cancel out' out
 
+# A line of a million notes is judged by where it ends up.
+{ echo 'pines = walls + 3'; yes 'pines 4 walls 4' | head -n 500000 | tr '\n' ' '; echo 'walls 1'; } |
+  "$PROGRAM" --case 1 > out
+grep -q 'Working ranges: pines +4, walls +1' out
+
 # This is the game in README.md.
 "$PROGRAM" --case 1 > out <<'LINES'
 walk BCFEB
+pines = walls + 3
 roll BC
+walls -4 to -3
 roll AB
-A 69 C 69 D 69 E 70 F 72
+walls -3
+fill
 accuse BC
 check
 LINES
