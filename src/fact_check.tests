@@ -7,10 +7,11 @@ const sceneries: List<Text> = ["pines", "walls", "crags", "heath", "dunes"]
 
 pub fn expect_true(hint: Str, case: Case) {
   var reader = Reader { case }, prose = ""
-  for line in with_sums_rejoined(hint) {
-    // These are the player's own, under a traced map.
-    if line.starts_with("Your notes:") or line.starts_with("Working ranges:") { continue }
+  lines = with_sums_rejoined(hint)
 
+  // A walk is traced on the player's own map and notes, which come first and may be wrong.
+  start = lines.find_where(line => line.starts_with("Follow ")) else 0
+  for line in lines[start..] {
     if not line.starts_with(" ") {
       prose.add("{line} ")
     } else if line.contains("looks") {

@@ -1,4 +1,5 @@
 import ./fact_check
+import ./model
 import ./samples { valley, valley_map }
 
 fn valley_session() -> Session {
@@ -856,4 +857,30 @@ test "the hints mend notes that prop each other up, before they give a height" {
   expect session.type_line("hint").ends_with("Shortcut: type pines 0, then type fill.")
   _ = session.type_lines("pines 0; fill")
   expect session.game.sheet.heights == stroll_1_heights
+}
+
+// Each true gap, and for each scenery the true tilt and the narrowest range that the map allows.
+fn true_notes(case: Case) -> List<Text> {
+  (truth, lands) = (case.land.tilts, model.possible_lands(case.map))
+  var lines = List<Text>()
+  for at, tilt in truth {
+    possible = lands.map(land => land.tilts[at]).sorted()
+    lines.push("{words.scenery(at)} {tilt}")
+    lines.push("{words.scenery(at)} {possible[0]} to {possible[possible.size - 1]}")
+    for other in 0..at { lines.push(words.tie(at, other, tilt - truth[other])) }
+  }
+
+  lines
+}
+
+test "the hints finish a case with harder walks, whichever true note is made, and whenever" {
+  fresh = each(Session(:trek, 11), Session(:trek, 27), Session(:trek, 95), crossing_session())
+  for line in true_notes(fresh.game.case) {
+    for hints_first in [0, 3, 5] {
+      var session = copy fresh
+      _ = session.hints(hints_first)
+      expect session.type_line(line).starts_with("Case: ")
+      expect session.follow_hints().starts_with("Solved!") and session.game.balls_fetched == 0
+    }
+  }
 }
