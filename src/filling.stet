@@ -1,9 +1,9 @@
 // Works out the heights that follow from the player's notes. It's given only the map and the notes,
 // so it can't tell a wrong note from a right one unless the roads do.
 import ./equations { Finding }
-import ./land { RoadMap, max_height }
-import ./notes { working_ranges }
-import ./solver { carry_heights }
+import ./land { Land, RoadMap, max_height }
+import ./notes { are_true, working_ranges }
+import ./solver { agree, carry_heights }
 import ./walks { Clue, all_clues, legs_of }
 
 // Why nothing can be filled in.
@@ -12,6 +12,18 @@ pub type Snag = out_by(Clue, metres: Int) | out_of_range(junction: Size, height:
 // The height of each junction that's reached from a post, along roads whose working range is one
 // value. The notes can't contradict one another.
 pub fn reached_heights(map: RoadMap, notes: [Finding]) -> List<Int?> {
+  // If the notes are true, so is every height.
+  claim every land: Land {
+    if land.fits(map) and are_true(notes, land.tilts) {
+      if succeeds { agree(result, land.heights) }
+    }
+  }
+
+  claim if succeeds {
+    result.size == map.junction_count
+      and every reached in result { reached is not some(height) or 0 <= height <= 99 }
+  }
+
   ranges = working_ranges(notes, map) else panic("the notes never contradict one another")
   tilts = ranges.map(range => if range.is_settled() { some(range.low) } else { none })
   heights = carry_heights(map, tilts)

@@ -3,7 +3,9 @@ import ./cases { Case }
 import ./fairness { could_be, is_foregone, is_sure, is_sure_from }
 import ./filling { Snag, reached_heights }
 import ./land { Land, Road, Roll }
-import ./notes { exact_notes, working_ranges }
+import ./notes {
+  are_consistent, are_true, exact_notes, topic_of, with_note, without_topic, working_ranges,
+}
 import ./sheet { Entry, Sheet, has_right_heights, is_right }
 import ./solver { is_sound }
 import ./tutor { Hint, Tutor }
@@ -19,6 +21,7 @@ pub type Game {
 }
   claim @sheet.map == @case.map
   claim @sheet.heights.size == @sheet.map.junction_count and @sheet.shows_posts()
+  claim are_consistent(@sheet.notes, @sheet.map)
   claim every roll in @sheet.rolls { @case.land.shows(roll) }
   claim @tutor.told.allows(@case.land.tilts)
   claim is_sound(@tutor.told, @sheet.map, @sheet.rolls)
@@ -80,17 +83,43 @@ pub fn Game.fetch_ball(edit self) {
 
 // The entries are judged by where they end up, so one may clash with a note that the next replaces.
 pub fn Game.write(edit self, entries: [Entry]) {
-  var draft = @sheet
-  for entry in entries { draft.write(entry) }  // allow(slow-guard): a map has few posts
+  claim succeeds == are_consistent((old @sheet).with_entries(entries).notes, @sheet.map)
+  claim if fails { identical(self, old self) } else { @sheet == (old @sheet).with_entries(entries) }
+
+  draft = @sheet.with_entries(entries)
   if working_ranges(draft.notes, draft.map) is none { fail Refusal.no_possible_tilts }
   @sheet = draft
 }
 
 // Writes each height that the notes lead to. Returns the junctions that they don't reach.
 pub fn Game.fill(edit self) -> List<Size> {
+  claim if fails { identical(self, old self) }
+  claim @sheet.notes == old @sheet.notes and @sheet.accused == old @sheet.accused
+
+  // What it doesn't reach is left alone. If the notes are true, all that it writes is true.
+  claim if succeeds {
+    every junction, height in @sheet.heights {
+      if result.has(junction) {
+        height == (old @sheet.heights)[junction]
+      } else if are_true(@sheet.notes, @case.land.tilts) {
+        height == @case.land.heights[junction]
+      }
+    }
+  }
+
   heights = reached_heights(@sheet.map, @sheet.notes) catch snag { fail Refusal.cant_fill(snag) }
   var unreached = List<Size>()
   for junction, height in heights {
+    invariant every at in 0..heights.size {
+      unreached.has(at) == (at < junction and heights[at] is none)
+        and @sheet.heights[at]
+          == if at < junction and heights[at] is not none and @sheet.map.posted_height(at) is none {
+            heights[at]
+          } else {
+            (old @sheet.heights)[at]
+          }
+    }
+
     if height is none {
       unreached.push(junction)
     } else if @sheet.map.posted_height(junction) is none {
@@ -120,6 +149,12 @@ pub fn Game.hint(edit self) -> Hint {
   claim if result is :roll(road, needed, _) {
     not is_foregone(road, @sheet.map, @sheet.rolls)
       and every fewer in 0..needed { not is_sure(@sheet.map, @sheet.rolls, fewer) }
+  }
+
+  // A correction is never refused, whether it notes the truth or rubs the note out.
+  claim if result is :fix_note(truth, can_be_noted) {
+    are_consistent(without_topic(@sheet.notes, topic_of(truth)), @sheet.map)
+      and (not can_be_noted or are_consistent(with_note(@sheet.notes, truth), @sheet.map))
   }
 
   claim if result is :climb(_, answer) | :fix_road(_, answer) { answer == @case.land }

@@ -20,6 +20,15 @@ pub spec fn Notebook.allows(self, tilts: [Int]) -> Bool {
     }
 }
 
+// Whether no range is empty, and those that are tied are equally wide.
+pub spec fn Notebook.is_tidy(self) -> Bool {
+  every a in @ranges {
+    a.low <= a.high and every b in @ranges {
+      if a.group == b.group { a.high - a.low == b.high - b.low }
+    }
+  }
+}
+
 pub fn Notebook.blank(map: RoadMap) -> Notebook {
   claim every land: Land {
     if land.fits(map) { result.allows(land.tilts) }
@@ -88,6 +97,13 @@ pub fn Notebook.with_finding(self, finding: Finding) -> Notebook {
     if @allows(tilts) and finding.holds(tilts) { result.allows(tilts) }
   }
 
+  // A finding that could be true rules out all that it should, and leaves something.
+  claim if @is_tidy() and not @rules_out(finding) {
+    result.is_tidy() and every tilts: List<Int> {
+      if result.allows(tilts) { @allows(tilts) and finding.holds(tilts) }
+    }
+  }
+
   match finding {
     :between(scenery, low, high) => @narrowed(scenery, low, high)
     :apart(upper, lower, gap) => @tied(upper, lower, gap)
@@ -96,6 +112,10 @@ pub fn Notebook.with_finding(self, finding: Finding) -> Notebook {
 
 // Whether the finding is false for all the tilts that this notebook allows.
 pub fn Notebook.rules_out(self, finding: Finding) -> Bool {
+  claim every tilts: List<Int> {
+    if result and @allows(tilts) { not finding.holds(tilts) }
+  }
+
   match finding {
     :between(scenery, low, high) =>
       max(low, @ranges[scenery].low) > min(high, @ranges[scenery].high)

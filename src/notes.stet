@@ -27,18 +27,47 @@ pub fn exact_notes(tilts: [Int]) -> List<Finding> {
   List.filled_by(tilts.size, scenery => Finding.between(scenery, tilts[scenery], tilts[scenery]))
 }
 
+pub spec fn are_true(notes: [Finding], tilts: [Int]) -> Bool {
+  every note in notes { note.holds(tilts) }
+}
+
 // Whether these tilts make every note true, and keep to the limits that the player is told.
 pub spec fn are_allowed(tilts: [Int], notes: [Finding], map: RoadMap) -> Bool {
   tilts.size == map.scenery_count
     and every tilt in tilts { -max_tilt <= tilt <= max_tilt }
-    and every note in notes { note.holds(tilts) }
+    and are_true(notes, tilts)
+}
+
+// Whether the notes don't contradict one another.
+pub spec fn are_consistent(notes: [Finding], map: RoadMap) -> Bool {
+  any tilts: List<Int> { are_allowed(tilts, notes, map) }
 }
 
 // Every tilt that each scenery can have with all the notes true. Returns none if they contradict
 // one another.
 pub fn working_ranges(notes: [Finding], map: RoadMap) -> List<Range>? {
+  claim (result is not none) == are_consistent(notes, map)
+
+  // A range leaves out no tilt that the notes allow.
+  claim if result is some(ranges) {
+    ranges.size == map.scenery_count and every tilts: List<Int> {
+      if are_allowed(tilts, notes, map) {
+        every scenery, range in ranges { range.low <= tilts[scenery] <= range.high }
+      }
+    }
+  }
+
+  // Nor is it any wider than it has to be.
+  claim if result is some(ranges) {
+    are_allowed(ranges.map(range => range.low), notes, map)
+      and are_allowed(ranges.map(range => range.high), notes, map)
+  }
+
   var known = Notebook.blank(map)
-  for note in notes {
+  for at, note in notes {
+    invariant every tilts: List<Int> { known.allows(tilts) == are_allowed(tilts, notes[..at], map) }
+    invariant known.is_tidy()
+
     if known.rules_out(note) { return none }
     known = known.with_finding(note)
   }

@@ -61,6 +61,12 @@ pub fn Sheet.write(edit self, entry: Entry) {
   }
 }
 
+pub fn Sheet.with_entries(self, entries: [Entry]) -> Sheet {
+  var draft = self
+  for entry in entries { draft.write(entry) }  // allow(slow-guard): a map has few posts
+  draft
+}
+
 // The first road that's accused and shouldn't be, or the reverse, if these are the true heights.
 pub fn Sheet.misjudged_road(self, heights: [Int]) -> Road? {
   @map.roads.first_where(road => @accused.has(road) != road.is_deceptive(heights))

@@ -5,7 +5,7 @@ import ./equations { Finding }
 import ./fairness { could_be, is_foregone, is_sure, is_sure_from }
 import ./land { Land, Road, Roll }
 import ./notebook { Notebook, read_roll }
-import ./notes { topic_of, with_note, working_ranges }
+import ./notes { are_consistent, are_true, topic_of, with_note, working_ranges }
 import ./sheet { Sheet, has_right_heights, is_right }
 import ./solver { is_sound, possible_lands, revealing_clue }
 import ./trials { Step, harder_step }
@@ -38,7 +38,7 @@ pub spec fn Hint.is_true_of(self, land: Land, sheet: Sheet) -> Bool {
     :roll(_, _, known) => known.allows(tilts)
     :fix_note(truth, _) => truth.holds(tilts)
       and any note in sheet.notes { topic_of(note) == topic_of(truth) and not note.holds(tilts) }
-    :climb(leg, answer) => answer == land and leg.is_on(land)
+    :climb(leg, answer) => answer == land and leg.is_on(land) and are_true(sheet.notes, tilts)
     :fix_road(road, answer) => answer == land
       and sheet.map.roads.has(road)
       and land.explains(road)
@@ -74,6 +74,10 @@ pub fn Tutor.hint(edit self, sheet: Sheet, most_balls: Int) -> Hint {
     every land: Land {
       if could_be(land, sheet.map, sheet.rolls) { land == answer }
     }
+  }
+
+  claim if result is :fix_note(truth, true) {
+    are_consistent(with_note(sheet.notes, truth), sheet.map)
   }
 
   claim if result is :roll(_, needed, _) { needed <= most_balls }
