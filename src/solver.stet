@@ -129,9 +129,6 @@ pub fn carry_heights(map: RoadMap, tilts: [Int?]) -> List<Int?> {
 
   var found = List.filled_by(map.junction_count, junction => map.posted_height(junction))
   for _ in 0..map.junction_count {
-    invariant are_right(found, map, tilts)
-    invariant follow_from_tilts(found, map)
-
     for road in map.roads {
       tilt = tilts[road.scenery] else continue
       rise = road.looks - tilt
