@@ -75,7 +75,15 @@ nothing of a call that crashes or never ends.
   That may be more than you have left, but no plan is sure with fewer. You can't already know what
   the ball will show.
 - A hint corrects a note or an accusation only if it's wrong, and "Everything adds up" comes only
-  when your answer is right.
+  when your answer is right. Its correction of a note never contradicts your other notes, and it gives a
+  height only when no wrong note is left.
+- Your notes never contradict one another. In an open case, well-formed entries are refused exactly
+  when they'd end up leaving no possible tilts.
+- A working range has every tilt that your notes allow, and they allow both of its ends. So if your
+  notes are true, it holds the truth.
+- If your notes are true, `fill` writes only true heights. Whatever they are, it writes none outside 0
+  to 99, and leaves alone your notes, your accusations and the junctions that it names as not reached.
+  Working ranges and the heights for `fill` are worked out from the map and your notes alone.
 - An answer is accepted exactly when every height is right and just the deceptive roads are accused.
   A wrong one is blamed on the roads exactly when every height is right. The answer that `reveal`
   shows is right by the same rule, and has the true tilts. Only `check` and `reveal` close a case.
@@ -95,13 +103,16 @@ nothing of a call that crashes or never ends.
 - That following the hints from the start needs no fetched ball, and that a hint warns you just when
   its plan takes more balls than you have left.
 - That the hints narrow every range as far as it can go before they advise a ball, that they list only
-  tilts that fit, and that they skip a noted tilt that's right and deducible. Using two walks together
-  is tested on a map that was made for it.
+  tilts that fit, and that they skip a note that's right and deducible. Using two walks together is
+  tested on a map that was made for it.
+- That a hint's shortcut is accepted, and fills in every height.
+- That your notes allow every tilt between the ends of a working range. Which junctions `fill` reaches,
+  when it refuses, and the reason that it gives. Both are compared with a slow model.
 - Reading your lines: which are mistakes, what the others mean, that an entry is written just where
-  you asked, and that every height from 0 to 99 can be entered.
+  you asked and replaces the right note, and that every height from 0 to 99 can be entered.
 - All drawing and wording, including the record at the end. On sample cases of each level, the tests
   read the map back, and check what's said of each ball, and each fact in a hint, against the truth.
-  They also check that hints and sums fit in 80 columns.
+  They also check that hints, sums, notes, `help` and `rules` fit in 80 columns.
 
 ## The code
 | In src/ | What it has |
