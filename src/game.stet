@@ -107,6 +107,11 @@ pub fn Game.fill(edit self) -> List<Size> {
     }
   }
 
+  // Whatever the notes, it writes only heights that could have been typed.
+  claim every junction, height in @sheet.heights {
+    height == (old @sheet.heights)[junction] or (height is some(metres) and 0 <= metres <= 99)
+  }
+
   heights = reached_heights(@sheet.map, @sheet.notes) catch snag { fail Refusal.cant_fill(snag) }
   var unreached = List<Size>()
   for junction, height in heights {

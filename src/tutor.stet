@@ -37,6 +37,7 @@ pub spec fn Hint.is_true_of(self, land: Land, sheet: Sheet) -> Bool {
       sheet.rolls.has(roll) and before.allows(tilts) and after.allows(tilts)
     :roll(_, _, known) => known.allows(tilts)
     :fix_note(truth, _) => truth.holds(tilts)
+      and (truth is not :between(_, low, high) or low == high)
       and any note in sheet.notes { topic_of(note) == topic_of(truth) and not note.holds(tilts) }
     :climb(leg, answer) => answer == land and leg.is_on(land) and are_true(sheet.notes, tilts)
     :fix_road(road, answer) => answer == land
