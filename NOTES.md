@@ -1,8 +1,9 @@
 # Notes
 
 ## Open question
-- Is `pines = walls 3` a gap? "Spaces around it and the sign are optional" is taken to mean that only
-  the spaces are optional. So that line is refused, and a dropped minus can't note the wrong gap.
+- What should a mistyped command do to the others on its line? It isn't one of the six things that
+  stop a line part way, and by rule 7 the line must cost nothing. So none of the line is carried out,
+  even if the mistake comes after `quit`, or after a command that would have stopped it.
 
 ## Rules that must always hold
 1. Any round trip ends at the height where it began.
@@ -19,6 +20,8 @@
 10. Working ranges and `fill` depend only on the map and my notes. If my notes are true, every range
     shown holds the truth, and `fill` writes only true heights.
 11. My notes never contradict one another.
+12. Commands that are carried out from one line leave the case and my record just as they would on
+    separate lines.
 
 ## Other rules that a player would notice
 - Every road has an arrow, east or south, and a scenery adds its tilt to each of its roads along the
@@ -50,6 +53,19 @@
   hand aren't sure to be enough.
 - `m`, `r`, `w`, `q` and `?` are short for `map`, `roll`, `walk`, `quit` and `help`, and `exit` quits
   too. `hint` has no short form, since H is a junction.
+- Commands that are joined by `;` run from left to right, and print what they would on separate lines.
+  `quit` ends the program at that point. A command with no words is ignored, and a line with no
+  commands draws the map once.
+- A command after `new` is read against the new case, so it's a mistake if it names what isn't on that
+  map. Each `new` with no number picks its own.
+- The answer to a mistake among several commands says which one it's in, not counting empty ones, and
+  that nothing was done.
+- Where heights, notes, accusations, pardons or `fill` come one after another on a line, only the last
+  that's carried out draws the map. Anything else that they print stays, in order.
+- Six things stop a line part way: a roll with no ball left, a `fetch` with a ball in hand, a note that
+  leaves no possible tilts, a refused `fill`, a `check` that doesn't solve the case, even for a blank
+  junction, and play on a closed case. The commands before it stand, and any after it, even `quit`,
+  are said to be skipped.
 - A walk's "In all" sum that doesn't fit in 80 columns goes on to another line, indented, and broken
   between terms.
 - Rolling on the same road again is free.
@@ -60,11 +76,11 @@
 - Notes aren't part of the answer, and neither they nor `fill` go on the record.
 - A range has both ends from -4 to +4, the lower first, and may be of one value, as in `pines 1 to 1`.
   It replaces that scenery's earlier range. `pines ?` rubs it out, and leaves any gaps.
-- A gap is between two different sceneries, and needs its `=`. It replaces any earlier one between those
-  two, whichever was named first.
-- A range with `to`, a gap and the rubbing out of a gap each take a line of their own.
-- A line that would leave no possible tilts is refused whole, and shows the notes. It's judged by where
-  it ends up. A note that's merely wrong is accepted.
+- A gap is between two different sceneries, and needs its `=`. Its number needs its sign, so
+  `pines = walls 3` is refused. It replaces any earlier gap between those two, whichever was named first.
+- A range with `to`, a gap and the rubbing out of a gap are each a separate command.
+- A command that would leave no possible tilts is refused whole, and shows the notes. It's judged by
+  where it ends up, whatever follows it on the line. A note that's merely wrong is accepted.
 - A road shows "so +1" if its scenery's working range is one value, "so -3 to +2" if it's several, and
   nothing if it's the full -4 to +4. Loops, posts and balls don't narrow a working range.
 - While there's a gap or a range of several values, even `pines -4 to +4`, the notes and every working
