@@ -1,5 +1,5 @@
 // Reads what the player types. A command that comes out of here names only things on the map.
-import ./cases { Level, Number }
+import ./cases { Case, Level, Number }
 import ./land { Road, RoadMap, max_height, max_tilt }
 import ./notes { topic_of }
 import ./sheet { Entry, Sheet }
@@ -19,12 +19,14 @@ pub type Command =
   | check
   | reveal_answer
   | write(List<Entry>)
-  | new_case(level: Level?, number: Number?)
+  | new_case(Case)
 
 // What was wrong with a line, in words for the player.
 pub data Mistake { message: Text }
 
-pub fn parse(line: [u8], map: RoadMap) -> Command {
+// `fresh_number` picks the case to start if the player asks for a new one and doesn't say which.
+pub fn parse(line: [u8], case: Case, fresh_number: fn() -> Number) -> Command {
+  map = case.map
   text = line.utf8() else fail Mistake { message: "That line isn't text that I can read." }
   lowered = text.lower_ascii()
   typed = lowered.split_in(separators).filter(word => not word.is_empty()).map(word => copy word)
@@ -54,7 +56,7 @@ pub fn parse(line: [u8], map: RoadMap) -> Command {
     "hint" => alone(:hint, verb, rest)
     "check" => alone(:check, verb, rest)
     "reveal" => alone(:reveal_answer, verb, rest)
-    "new" => parse_new(rest)
+    "new" => parse_new(rest, case.level, fresh_number)
     else => fail Mistake { message: "I don't know that command. Type help for the list." }
   }
 }
@@ -66,7 +68,7 @@ fn alone(command: Command, verb: Str, rest: [Text]) -> Command {
   command
 }
 
-fn parse_new(rest: [Text]) -> Command {
+fn parse_new(rest: [Text], current: Level, fresh_number: fn() -> Number) -> Command {
   var level: Level? = none, number: Number? = none
   for word in rest {
     if level is none and Level.from_name(word) is some(named) {
@@ -81,7 +83,7 @@ fn parse_new(rest: [Text]) -> Command {
     }
   }
 
-  :new_case(level, number)
+  :new_case(Case(level else current, number else fresh_number()))
 }
 
 fn is_value(word: Str) -> Bool { word == "?" or word.bytes.any(byte => byte.is_digit()) }

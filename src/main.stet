@@ -24,7 +24,7 @@ fn main() -> u8 {
   loop {
     next = input.read_line() catch e { return io.report(1, "which-way-is-down: {e}") }
     line = next else return 0
-    :say(text) = session.answer(line, fresh_number()) else return 0
+    :say(text) = session.answer(line, fresh_number) else return 0
     Console.print("{text}\n")
   }
 }

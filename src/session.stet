@@ -21,22 +21,20 @@ pub fn Session.new(level: Level, number: Number) -> Session {
 
 pub fn Session.greeting(self) -> Text { "{manual.welcome}\n\n{@overview()}" }
 
-// `fresh_number` is the case to start if the player asks for a new one and doesn't say which.
-pub fn Session.answer(edit self, line: [u8], fresh_number: Number) -> Reply {
+// `fresh_number` picks the case to start if the player asks for a new one and doesn't say which.
+pub fn Session.answer(edit self, line: [u8], fresh_number: fn() -> Number) -> Reply {
   // A line that can't be understood changes nothing, and doesn't end the game.
-  claim if commands.parse(line, old @game.sheet.map) fails {
-    identical(self, old self) and result is :say(_)
-  }
+  claim if commands.parse failed _ { identical(self, old self) and result is :say(_) }
 
   // Nor does a command that's refused, even while the refusal is being explained.
   claim if Session.obey failed _ { identical(self, old self) }
 
   // What each command has to leave alone. Only `new` may change a closed case.
-  claim if commands.parse(line, old @game.sheet.map) succeeds {
+  claim if last commands.parse returned command {
     (was_open, is_open) = (old @game.status is :open, @game.status is :open)
     keeps_rolls = @game.sheet.rolls == old @game.sheet.rolls
     keeps_entries = @game.sheet.has_same_entries(old @game.sheet)
-    identical(self, old self) or match commands.parse(line, old @game.sheet.map) {
+    identical(self, old self) or match command {
       :map | :help | :rules | :walk(_) | :quit => false
       :roll(_) => was_open and is_open and keeps_entries
       :fetch | :hint => was_open and is_open and keeps_rolls and keeps_entries
@@ -44,24 +42,24 @@ pub fn Session.answer(edit self, line: [u8], fresh_number: Number) -> Reply {
       :fill => was_open and is_open and keeps_rolls and @game.sheet.notes == old @game.sheet.notes
       :check => was_open and keeps_rolls and keeps_entries
       :reveal_answer => was_open and keeps_rolls
-      :new_case(_, _) => true
+      :new_case(_) => true
     }
   }
 
-  command = commands.parse(line, @game.sheet.map) catch mistake {
+  command = commands.parse(line, @game.case, fresh_number) catch mistake {
     return :say(paragraph(mistake.message))
   }
 
-  @obey(command, fresh_number) catch refusal { :say(explain(refusal, @game.sheet.notes)) }
+  @obey(command) catch refusal { :say(explain(refusal, @game.sheet.notes)) }
 }
 
-fn Session.obey(edit self, command: Command, fresh_number: Number) -> Reply {
+fn Session.obey(edit self, command: Command) -> Reply {
   // A command that's refused costs nothing, and nor does one that only looks at the case.
   claim if fails or command is :map | :help | :rules | :walk(_) { identical(self, old self) }
 
   // Short of a new case, a ball is only ever spent by a roll, and a closed case never changes.
-  claim if command is not :roll(_) | :new_case(_, _) { @game.sheet.rolls == old @game.sheet.rolls }
-  claim if old @game.status is not :open and command is not :new_case(_, _) {
+  claim if command is not :roll(_) | :new_case(_) { @game.sheet.rolls == old @game.sheet.rolls }
+  claim if old @game.status is not :open and command is not :new_case(_) {
     identical(self, old self)
   }
 
@@ -92,8 +90,8 @@ fn Session.obey(edit self, command: Command, fresh_number: Number) -> Reply {
       @game.give_up()
       "{@overview()}\n\n{paragraph("{truth(@game.case)} Type new for another case.")}"
     }
-    :new_case(level, number) => {
-      @game = Game(Case(level else @game.case.level, number else fresh_number))
+    :new_case(case) => {
+      @game = Game(case)
       @overview()
     }
   })
@@ -101,7 +99,7 @@ fn Session.obey(edit self, command: Command, fresh_number: Number) -> Reply {
 
 table needs_open_case(command: Command) -> Bool {
   :roll(_) or :fetch or :hint or :write(_) or :fill or :check or :reveal_answer => true
-  :walk(_) or :map or :help or :rules or :quit or :new_case(_, _)               => false
+  :walk(_) or :map or :help or :rules or :quit or :new_case(_)                  => false
 }
 
 fn explain(refusal: Refusal, notes: [Finding]) -> Text {

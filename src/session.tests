@@ -8,7 +8,7 @@ fn valley_session() -> Session {
 
 // The answer to a line, with its wrapped lines joined again.
 fn Session.type_line(edit self, line: Str) -> Text {
-  :say(text) = @answer(line, 77) else return "(quit)"
+  :say(text) = @answer(line, () => 77) else return "(quit)"
   text.replace("\n", " ")
 }
 
@@ -119,11 +119,11 @@ test "the walk that's given as an example keeps to the roads of a hike" {
 }
 
 test "every example in the answer to a mistake can be typed on the map in hand" {
-  map = Case(each(Level.all), each(1..=6)).map
+  case = Case(each(Level.all), each(1..=6))
   var examples = Set<Text>(), refused = List<Text>()
   for verb in vocabulary + ["new"] {
     for word in vocabulary {
-      _ = commands.parse("{verb} {word}", map) catch mistake {
+      _ = commands.parse("{verb} {word}", case, () => 77) catch mistake {
         if mistake.message.cut_text("as in ").1 is some(rest) {
           for example in rest.cut('.').0.split_text(" or ") { examples.add(example) }
         }
@@ -132,7 +132,7 @@ test "every example in the answer to a mistake can be typed on the map in hand" 
   }
 
   for example in examples {
-    _ = commands.parse(example, map) catch _ { refused.push(example) }
+    _ = commands.parse(example, case, () => 77) catch _ { refused.push(example) }
   }
 
   // There's one each for roll, accuse, pardon, walk, new, a height, a tilt, a range and a gap.
@@ -173,7 +173,7 @@ test "a command's other name does just what the command does" {
 
 test "any bytes at all get an answer" (line: List<u8>) {
   var session = valley_session()
-  _ = session.answer(line, 1)
+  _ = session.answer(line, () => 1)
 }
 
 test "balls run out, a road is paid for once, and a ball can be fetched" {
@@ -421,7 +421,7 @@ fn Session.follow_hints(edit self) -> Text {
 fn Session.obey_hints(edit self) -> List<Text> {
   var hints = List<Text>(), has_enough_balls = false
   for _ in 0..100 {
-    :say(hint) = @answer("hint", 77) else panic("a hint doesn't end the game")
+    :say(hint) = @answer("hint", () => 77) else panic("a hint doesn't end the game")
     fact_check.expect_true(hint, @game.case)
     (advice, shortcut) = hint.cut_text("\nShortcut: ")
     hints.push(advice)
@@ -527,13 +527,14 @@ test "any jumble of the game's words is obeyed, or else changes nothing" (
     line = [first, second, third].map(pick => vocabulary[pick % vocabulary.size]).join(" ")
     before = copy session
     _ = session.type_line(line)
-    _ = commands.parse(line, valley_map()) catch _ { expect session == before }
+    _ = commands.parse(line, before.game.case, () => 77) catch _ { expect session == before }
   }
 }
 
 test "the long sum on trek 119 goes on to a second line" {
   var session = Session(:trek, 119)
-  :say(reply) = session.answer("walk LHGCBAEFJNO", 77) else panic("a walk doesn't end the game")
+  :say(reply) =
+    session.answer("walk LHGCBAEFJNO", () => 77) else panic("a walk doesn't end the game")
   expect reply.lines().filter(line => line.size > 80) == []
   expect reply.lines()[10..12] == [
     "  In all   looks +12   truly +12 - 3 x pines + walls - 2 x crags + 3 x heath",
@@ -712,7 +713,7 @@ test "a note for every scenery and every pair fits on the screen, and reveal rep
 
   expect session.game.sheet.notes.size == 15
   for line in ["map", "hint", "pines 4"] {
-    :say(reply) = session.answer(line, 77) else panic("it doesn't end the game")
+    :say(reply) = session.answer(line, () => 77) else panic("it doesn't end the game")
     expect reply.lines().all(row => row.size <= 80)
     expect session.game.sheet.notes.all(note => reply.contains(words.note(note)))
   }
