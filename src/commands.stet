@@ -24,13 +24,34 @@ pub type Command =
 // What was wrong with a line, in words for the player.
 pub data Mistake { message: Text }
 
+// Reads all of a line's commands before any is obeyed, so that a mistake in one costs nothing.
 // `fresh_number` picks the case to start if the player asks for a new one and doesn't say which.
-pub fn parse(line: [u8], case: Case, fresh_number: fn() -> Number) -> Command {
+pub fn parse(line: [u8], case: Case, fresh_number: fn() -> Number) -> List<Command> {
+  parts = line.split(';').filter(part => part.skip(0, separators) < part.size)
+  if parts.is_empty() { return [:map] }
+
+  var listed = List<Command>(), current = copy case
+  for at, part in parts {
+    command = parse_command(part, current, fresh_number) catch mistake {
+      if parts.size == 1 { fail mistake }
+      fail Mistake {
+        message: "{mistake.message} That's in command {at + 1}, and nothing on the line was done.",
+      }
+    }
+
+    if command is :new_case(next) { current = next }
+    listed.push(command)
+  }
+
+  listed
+}
+
+fn parse_command(part: [u8], case: Case, fresh_number: fn() -> Number) -> Command {
   map = case.map
-  text = line.utf8() else fail Mistake { message: "That line isn't text that I can read." }
+  text = part.utf8() else fail Mistake { message: "That line isn't text that I can read." }
   lowered = text.lower_ascii()
   typed = lowered.split_in(separators).filter(word => not word.is_empty()).map(word => copy word)
-  verb = typed.first() else return :map
+  verb = typed.first() else panic("an empty command is left out")
   rest = typed[1..]
 
   // This comes first, since M is a junction as well as short for map.
@@ -132,10 +153,10 @@ fn begins_gap(pair: [Text]) -> Bool {
     and words.scenery_names.any(name => second.starts_with(name))
 }
 
-// This reads the line itself, since elsewhere = only separates words.
-fn parse_gap(line: Str, map: RoadMap) -> Entry {
+// This reads the command's own text, since elsewhere = only separates words.
+fn parse_gap(text: Str, map: RoadMap) -> Entry {
   misshapen = Mistake { message: "A gap takes a line of its own, as in pines = walls + 3." }
-  (left, some(right)) = line.cut('=') else fail misshapen
+  (left, some(right)) = text.cut('=') else fail misshapen
   first = left.trim()
   if not words.scenery_names.has(first) { fail misshapen }
   second =

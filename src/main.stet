@@ -24,7 +24,8 @@ fn main() -> u8 {
   loop {
     next = input.read_line() catch e { return io.report(1, "which-way-is-down: {e}") }
     line = next else return 0
-    :say(text) = session.answer(line, fresh_number) else return 0
-    Console.print("{text}\n")
+    reply = session.answer(line, fresh_number)
+    for text in reply.answers { Console.print("{text}\n") }
+    if reply.quits { return 0 }
   }
 }

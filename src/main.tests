@@ -22,6 +22,22 @@ test "a case that isn't named is picked afresh, at the start and by new" with sc
   })
 }
 
+test "each new on a line picks a case of its own" with scenarios {
+  with_game(() => {
+    shown = run_command("", input: "new; new; new\n").stdout
+    headings = shown.lines().filter(line => line.starts_with("Case: ")).map(line => copy line)
+    expect Set.of(headings).size == 4
+  })
+}
+
+test "a line prints what its commands would on separate lines, up to quit" with scenarios {
+  with_game(() => {
+    joined = run_command("--case 1", input: "new stroll 1; roll AB; quit; roll BC\nhint\n")
+    expect joined == run_command("--case 1", input: "new stroll 1\nroll AB\nquit\n")
+    expect joined.exit_code == 0 and joined.stdout.ends_with("Balls left: 1.\n\n")
+  })
+}
+
 test "a wrong option is refused" with scenarios {
   with_game(() => {
     expect run_command("--level sprint").exit_code == 2

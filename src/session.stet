@@ -13,7 +13,11 @@ import ./words { paragraph }
 
 pub type Session { game: Game }
 
-pub type Reply = say(Text) | quit
+// What to print for a line, in order, and whether the program then ends.
+pub data Reply { answers: List<Text> = [], quits: Bool = false }
+
+// What came of one command.
+type Outcome = say(Text) | quit
 
 pub fn Session.new(level: Level, number: Number) -> Session {
   Session { game: Game(Case(level, number)) }
@@ -24,13 +28,13 @@ pub fn Session.greeting(self) -> Text { "{manual.welcome}\n\n{@overview()}" }
 // `fresh_number` picks the case to start if the player asks for a new one and doesn't say which.
 pub fn Session.answer(edit self, line: [u8], fresh_number: fn() -> Number) -> Reply {
   // A line that can't be understood changes nothing, and doesn't end the game.
-  claim if commands.parse failed _ { identical(self, old self) and result is :say(_) }
+  claim if commands.parse failed _ { identical(self, old self) and not result.quits }
 
-  // Nor does a command that's refused, even while the refusal is being explained.
-  claim if Session.obey failed _ { identical(self, old self) }
+  // Nor does a line whose first command is refused, even while the refusal is being explained.
+  claim if Session.obey failed _ and Session.obey never returned _ { identical(self, old self) }
 
   // What each command has to leave alone. Only `new` may change a closed case.
-  claim if last commands.parse returned command {
+  claim if last commands.parse returned [command] {
     (was_open, is_open) = (old @game.status is :open, @game.status is :open)
     keeps_rolls = @game.sheet.rolls == old @game.sheet.rolls
     keeps_entries = @game.sheet.has_same_entries(old @game.sheet)
@@ -46,14 +50,23 @@ pub fn Session.answer(edit self, line: [u8], fresh_number: fn() -> Number) -> Re
     }
   }
 
-  command = commands.parse(line, @game.case, fresh_number) catch mistake {
-    return :say(paragraph(mistake.message))
+  listed = commands.parse(line, @game.case, fresh_number) catch mistake {
+    return Reply { answers: [paragraph(mistake.message)] }
   }
 
-  @obey(command) catch refusal { :say(explain(refusal, @game.sheet.notes)) }
+  var answers = List<Text>()
+  for command in listed {
+    outcome = @obey(command) catch refusal { :say(explain(refusal, @game.sheet.notes)) }
+    match outcome {
+      :say(text) => answers.push(text)
+      :quit => return Reply { answers, quits: true }
+    }
+  }
+
+  Reply { answers }
 }
 
-fn Session.obey(edit self, command: Command) -> Reply {
+fn Session.obey(edit self, command: Command) -> Outcome {
   // A command that's refused costs nothing, and nor does one that only looks at the case.
   claim if fails or command is :map | :help | :rules | :walk(_) { identical(self, old self) }
 

@@ -6,11 +6,14 @@ fn valley_session() -> Session {
   Session { game: Game(cases.offer(:stroll, 1, valley(), valley_map()) else panic("it's fair")) }
 }
 
-// The answer to a line, with its wrapped lines joined again.
-fn Session.type_line(edit self, line: Str) -> Text {
-  :say(text) = @answer(line, () => 77) else return "(quit)"
-  text.replace("\n", " ")
+// The answer to a line, with a blank line between its parts.
+fn Session.printed(edit self, line: Str) -> Text {
+  reply = @answer(line, () => 77)
+  (reply.answers + if reply.quits { [copy "(quit)"] } else { [] }).join("\n\n")
 }
+
+// The same, with its wrapped lines joined again.
+fn Session.type_line(edit self, line: Str) -> Text { @printed(line).replace("\n", " ") }
 
 test "new keeps the level and picks a number, unless it's told them" {
   var session = valley_session()
@@ -421,7 +424,7 @@ fn Session.follow_hints(edit self) -> Text {
 fn Session.obey_hints(edit self) -> List<Text> {
   var hints = List<Text>(), has_enough_balls = false
   for _ in 0..100 {
-    :say(hint) = @answer("hint", () => 77) else panic("a hint doesn't end the game")
+    hint = @printed("hint")
     fact_check.expect_true(hint, @game.case)
     (advice, shortcut) = hint.cut_text("\nShortcut: ")
     hints.push(advice)
@@ -533,8 +536,7 @@ test "any jumble of the game's words is obeyed, or else changes nothing" (
 
 test "the long sum on trek 119 goes on to a second line" {
   var session = Session(:trek, 119)
-  :say(reply) =
-    session.answer("walk LHGCBAEFJNO", () => 77) else panic("a walk doesn't end the game")
+  reply = session.printed("walk LHGCBAEFJNO")
   expect reply.lines().filter(line => line.size > 80) == []
   expect reply.lines()[10..12] == [
     "  In all   looks +12   truly +12 - 3 x pines + walls - 2 x crags + 3 x heath",
@@ -675,7 +677,7 @@ test "the hints don't read a ball whose range is already noted" {
   expect session.type_line("hint").contains(next)
 }
 
-// Returns the answer to the last of these lines, which have semicolons between them.
+// Types each part between semicolons as a line of its own, and returns the answer to the last.
 fn Session.type_lines(edit self, lines: Str) -> Text {
   var reply = ""
   for line in lines.split(';') { reply = @type_line(line) }
@@ -713,7 +715,7 @@ test "a note for every scenery and every pair fits on the screen, and reveal rep
 
   expect session.game.sheet.notes.size == 15
   for line in ["map", "hint", "pines 4"] {
-    :say(reply) = session.answer(line, () => 77) else panic("it doesn't end the game")
+    reply = session.printed(line)
     expect reply.lines().all(row => row.size <= 80)
     expect session.game.sheet.notes.all(note => reply.contains(words.note(note)))
   }
@@ -884,4 +886,60 @@ test "the hints finish a case with harder walks, whichever true note is made, an
       expect session.follow_hints().starts_with("Solved!") and session.game.balls_fetched == 0
     }
   }
+}
+
+// The answers to these lines, typed one at a time.
+fn Session.printed_apart(edit self, lines: [Str]) -> Text {
+  lines.map(line => @printed(line)).join("\n\n")
+}
+
+test "the commands of a line are answered in order, as they are on separate lines" {
+  var joined = Session(:stroll, 1), apart = Session(:stroll, 1)
+  shown = joined.printed("pines = walls + 3; roll BC; walls -4 to -3; roll AB")
+  expect shown == apart.printed_apart(["pines = walls + 3", "roll BC", "walls -4 to -3", "roll AB"])
+  expect shown.contains("pines -1 to +4, walls -4 to +1\n\nThe ball rolls from C down to B.")
+  expect shown.contains("pines -1 to 0, walls -4 to -3\n\nThe ball rolls from A down to B.")
+  expect joined == apart
+}
+
+test "spaces and empty commands are ignored, and a line with no commands draws the map once" {
+  var joined = Session(:stroll, 1), apart = Session(:stroll, 1)
+  expect joined.printed(each(" ; ;", ";", "\t;,;=")) == apart.printed("map")
+  expect joined.printed("hint;hint ;; hint;") == apart.printed_apart(["hint", "hint", "hint"])
+  expect joined.printed("; dance;") == apart.printed("dance")
+  expect joined.type_line("pines 0 walls -3; fill; accuse BC; check").contains("It took 3 hints.")
+}
+
+test "quit ends the program part way through a line" {
+  var joined = Session(:stroll, 1), apart = Session(:stroll, 1)
+  expect joined.printed("new stroll 1; roll AB; quit; roll BC")
+    == apart.printed_apart(["new stroll 1", "roll AB", "quit"])
+  expect joined == apart
+}
+
+test "commands after new are read against the new case, and keep to its level" {
+  var joined = Session(:stroll, 1), apart = Session(:stroll, 1)
+  expect joined.printed("new trek 95; dunes -4; roll NO; new 27; P 30")
+    == apart.printed_apart(["new trek 95", "dunes -4", "roll NO", "new 27", "P 30"])
+  expect joined == apart and joined.game.case == Case(:trek, 27)
+}
+
+// If the commands before the mistake were tried, their answers could give something away for free.
+test "a mistake anywhere in a line costs nothing, and is all that's answered" {
+  (line, mistake, position) = each(
+    ("rol AB; hint", "rol AB", 1),
+    ("roll AB;; hint; roll AE", "roll AE", 3),
+    ("A 1 C 1 D 1 E 1 F 1; check; chekc", "chekc", 3),
+    ("reveal; B 50", "B 50", 2),
+    ("hint; quit; dance; dance", "dance", 3),
+    ("fetch; pines = walls 3", "pines = walls 3", 2),
+    ("dunes -4; new trek 95", "dunes -4", 1),
+    ("new trek 95; dunes -4; new stroll 1; dunes -4", "dunes -4", 4),
+  )
+
+  var session = Session(:stroll, 1)
+  usual = session.type_line(mistake)
+  expect session.type_line(line)
+    == "{usual} That's in command {position}, and nothing on the line was done."
+  expect session == Session(:stroll, 1)
 }
