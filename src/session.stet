@@ -17,7 +17,10 @@ pub type Session { game: Game }
 pub data Reply { answers: List<Text> = [], quits: Bool = false }
 
 // What came of one command.
-type Outcome = say(Text) | quit
+type Outcome =
+  | say(Text)
+  | stop(Text)  // The rest of the line is skipped.
+  | quit
 
 pub fn Session.new(level: Level, number: Number) -> Session {
   Session { game: Game(Case(level, number)) }
@@ -55,10 +58,15 @@ pub fn Session.answer(edit self, line: [u8], fresh_number: fn() -> Number) -> Re
   }
 
   var answers = List<Text>()
-  for command in listed {
-    outcome = @obey(command) catch refusal { :say(explain(refusal, @game.sheet.notes)) }
+  for at, command in listed {
+    outcome = @obey(command) catch refusal { :stop(explain(refusal, @game.sheet.notes)) }
     match outcome {
       :say(text) => answers.push(text)
+      :stop(text) => {
+        answers.push(text)
+        if at + 1 < listed.size { answers.push("The rest of the line was skipped.") }
+        break
+      }
       :quit => return Reply { answers, quits: true }
     }
   }
@@ -98,7 +106,7 @@ fn Session.obey(edit self, command: Command) -> Outcome {
       hint = @game.hint()
       hint_text.describe(hint, @game.sheet, @game.balls_left())
     }
-    :check => @check()
+    :check => return @check()
     :reveal_answer => {
       @game.give_up()
       "{@overview()}\n\n{paragraph("{truth(@game.case)} Type new for another case.")}"
@@ -164,8 +172,9 @@ fn Session.fill(edit self) -> Text {
   "{@overview()}\n\n{paragraph("Your notes don't reach {words.listed(unreached)}.")}"
 }
 
-fn Session.check(edit self) -> Text {
-  paragraph(match @game.check() {
+fn Session.check(edit self) -> Outcome {
+  verdict = @game.check()
+  text = paragraph(match verdict {
     :unfinished => {
       blanks = @game.sheet.blank_junctions().map(junction => words.junction(junction))
       "Fill in {words.listed(blanks)} first."
@@ -174,6 +183,8 @@ fn Session.check(edit self) -> Text {
     :wrong_roads => "Every height is right! But you haven't accused exactly the deceptive roads."
     :right => "Solved! {truth(@game.case)} {record(@game)} {invitation(@game.case.level)}"
   })
+
+  if verdict is :right { :say(text) } else { :stop(text) }
 }
 
 fn truth(case: Case) -> Text {

@@ -943,3 +943,46 @@ test "a mistake anywhere in a line costs nothing, and is all that's answered" {
     == "{usual} That's in command {position}, and nothing on the line was done."
   expect session == Session(:stroll, 1)
 }
+
+const skipped = "The rest of the line was skipped."
+
+test "six things stop a line with their usual answers, and any commands that follow are skipped" {
+  (earlier, stopper, answer) = each(
+    ("roll AB; roll BC", "roll CF", "You have no balls left."),
+    ("roll AB", "fetch", "You still have a ball in hand."),
+    ("pines = walls + 3", "walls 4", "That would leave no possible tilts"),
+    ("pines 0 walls 0", "fill", "Nothing is filled in."),
+    ("hint", "check", "Fill in A, C, D, E and F first."),
+    ("A 1 C 1 D 1 E 1 F 1", "check", "Not yet: at least one height is wrong."),
+    ("A 69 C 69 D 69 E 70 F 72", "check", "Every height is right! But"),
+    ("reveal", "A 1", "This case is closed."),
+  )
+  (rest, is_told) = each(("", false), ("; ;", false), ("; quit", true), ("; new; hint", true))
+
+  var joined = Session(:stroll, 1), apart = Session(:stroll, 1)
+  before = apart.printed_apart(earlier.split(';').list())
+  usual = apart.printed(stopper)
+  ending = if is_told { "\n\n{skipped}" } else { "" }
+  expect usual.starts_with(answer)
+  expect joined.printed("{earlier}; {stopper}{rest}") == "{before}\n\n{usual}{ending}"
+  expect joined == apart
+}
+
+test "a line stops when the balls run out, and the hint that it skips isn't counted" {
+  var session = Session(:stroll, 1)
+  shown = session.type_line("roll AB; roll BC; roll CF; hint")
+  expect shown.count("The ball rolls") == 2
+  expect shown.ends_with("You have no balls left. If you need another, type fetch.  {skipped}")
+  expect session.type_line("fetch; roll CF").contains("The ball rolls from F down to C.")
+  expect session.type_line("pines 0 walls -3; fill; accuse BC; check")
+    .contains("It took 1 fetched ball.")
+}
+
+test "a closed case stops a line only at play" {
+  var joined = Session(:stroll, 1), apart = Session(:stroll, 1)
+  expect joined.printed("reveal; walk BCFEB; hint; map")
+    == apart.printed_apart(["reveal", "walk BCFEB"])
+      + "\n\nThis case is closed. Type new for another.\n\n{skipped}"
+  expect joined.printed("new stroll 1; roll AB; quit; roll BC")
+    == apart.printed_apart(["new stroll 1", "roll AB", "quit"])
+}
