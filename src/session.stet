@@ -19,7 +19,8 @@ pub data Reply { answers: List<Text> = [], quits: Bool = false }
 // What came of one command.
 type Outcome =
   | say(Text)
-  | stop(Text)  // The rest of the line is skipped.
+  | redraw(remark: Text?)  // The sheet was written on.
+  | stop(Text)             // The rest of the line is skipped.
   | quit
 
 pub fn Session.new(level: Level, number: Number) -> Session {
@@ -58,10 +59,20 @@ pub fn Session.answer(edit self, line: [u8], fresh_number: fn() -> Number) -> Re
   }
 
   var answers = List<Text>()
+  var last_map: Size? = none  // Where the previous command's map is, if it wrote on the sheet.
   for at, command in listed {
     outcome = @obey(command) catch refusal { :stop(explain(refusal, @game.sheet.notes)) }
     match outcome {
-      :say(text) => answers.push(text)
+      :say(text) => {
+        answers.push(text)
+        last_map = none
+      }
+      :redraw(remark) => {
+        if last_map is some(outdated) { _ = answers.remove(outdated) }
+        last_map = answers.size
+        answers.push(@overview())
+        if remark is some(text) { answers.push(text) }
+      }
       :stop(text) => {
         answers.push(text)
         if at + 1 < listed.size { answers.push("The rest of the line was skipped.") }
@@ -98,9 +109,9 @@ fn Session.obey(edit self, command: Command) -> Outcome {
     }
     :write(entries) => {
       @game.write(entries)
-      @overview()
+      return :redraw(none)
     }
-    :fill => @fill()
+    :fill => return @fill()
     :walk(stops) => ledger.describe(@game.sheet.map, stops)
     :hint => {
       hint = @game.hint()
@@ -166,10 +177,10 @@ fn Session.roll(edit self, road: Road) -> Text {
   paragraph("The ball {words.roll(roll)}.{wonder} Balls left: {@game.balls_left()}.")
 }
 
-fn Session.fill(edit self) -> Text {
+fn Session.fill(edit self) -> Outcome {
   unreached = @game.fill().map(junction => words.junction(junction))
-  if unreached.is_empty() { return @overview() }
-  "{@overview()}\n\n{paragraph("Your notes don't reach {words.listed(unreached)}.")}"
+  if unreached.is_empty() { return :redraw(none) }
+  :redraw(paragraph("Your notes don't reach {words.listed(unreached)}."))
 }
 
 fn Session.check(edit self) -> Outcome {

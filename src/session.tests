@@ -986,3 +986,68 @@ test "a closed case stops a line only at play" {
   expect joined.printed("new stroll 1; roll AB; quit; roll BC")
     == apart.printed_apart(["new stroll 1", "roll AB", "quit"])
 }
+
+test "stroll 1 is solved in two lines, and the second draws one map" {
+  var session = Session(:stroll, 1)
+  _ = session.printed("pines = walls + 3; roll BC; walls -4 to -3; roll AB")
+  shown = session.printed("walls -3; fill; accuse BC; check")
+  expect shown.starts_with("{session.printed("map")}\n\nSolved!")
+  expect shown.contains("walls -2!") and shown.replace("\n", " ").contains("A flawless survey.")
+  expect session.game.sheet.heights == stroll_1_heights
+}
+
+test "notes are judged after each command, and the last that's accepted draws the map" {
+  var session = Session(:stroll, 1)
+  shown = session.type_line("pines = walls + 3; walls -3; pines 1; walls -2")
+  map = session.type_line("map")
+  expect map.ends_with("Working ranges: pines 0, walls -3")
+  expect shown
+    == "{map}  That would leave no possible tilts from -4 to +4, so nothing is written. "
+      + "Your notes: pines = walls + 3, walls -3  {skipped}"
+  expect session.type_line("pines 1 walls -2").ends_with("Working ranges: pines +1, walls -2")
+}
+
+test "fill has its say, whether or not it's the one to draw the map" {
+  var session = Session(:stroll, 1)
+  refused = session.type_line("pines 0 walls 0; fill")
+  expect refused
+    == session.type_line("map")
+      + "  Nothing is filled in. By your notes, the loop B-C-F-E-B is out by 3 metres."
+  expect session.game.sheet.notes.size == 2 and session.game.sheet.blank_junctions().size == 5
+
+  unreached = "Your notes don't reach E and F."
+  filled = session.printed("pines ?; walls -3; fill; F 50")
+  map = session.printed("map")
+  expect filled == "{unreached}\n\n{map}"
+  expect session.game.sheet.heights == [69, 68, 69, 69, none, 50]
+  expect session.printed("fill; ; fill") == "{unreached}\n\n{map}\n\n{unreached}"
+}
+
+test "a line goes on to the next case only once check has solved this one" {
+  var session = Session(:stroll, 1)
+  expect session.type_line("pines 0 walls -3; fill; check; new ramble 1")
+    .ends_with("you haven't accused exactly the deceptive roads.  {skipped}")
+  expect session.game.case == Case(:stroll, 1)
+
+  reply = session.answer("accuse BC; check; new trek 95; dunes -4; fill", () => 77)
+  [stroll, verdict, blank, filled, unreached] = reply.answers else panic("there are five answers")
+  expect stroll.starts_with("Case: stroll 1 ")
+  expect verdict.replace("\n", " ").contains("It took 1 wrong answer.")
+  expect blank == Session(:trek, 95).overview()
+  expect filled.starts_with("Case: trek 95 ") and filled.contains("(K 36)")
+  expect unreached.starts_with("Your notes don't reach A, B, ")
+}
+
+test "map, new and reveal always draw, and any other command keeps the map before it" {
+  (line, maps) = each(
+    ("A 1; accuse AB;; pardon AB; pines 1 to 2; pines = walls; pines ?", 1),
+    ("A 1; map; A 2", 3),
+    ("map; map", 2),
+    ("A 1; new 1; A 2", 3),
+    ("A 1; reveal", 2),
+    ("A 1; A 2; walk AB; A 3; A 4; quit", 2),
+  )
+
+  var session = Session(:stroll, 1)
+  expect session.printed(line).count("Case: ") == maps
+}
