@@ -1051,3 +1051,95 @@ test "map, new and reveal always draw, and any other command keeps the map befor
   var session = Session(:stroll, 1)
   expect session.printed(line).count("Case: ") == maps
 }
+
+// Each of these can be typed on stroll 1, which is also the case that the new among them starts.
+const moves: List<Text> = [
+  "A 50",
+  "A 69 C 69 D 69 E 70 F 72",
+  "F ?",
+  "pines 0 walls -3",
+  "walls -3",
+  "walls 0",
+  "pines ?",
+  "pines 1 to 2",
+  "pines = walls + 3",
+  "pines = walls ?",
+  "accuse BC",
+  "pardon BC",
+  "fill",
+  " fill ",
+  "roll AB",
+  "roll BC",
+  "roll CF",
+  "fetch",
+  "hint",
+  "check",
+  "reveal",
+  "new stroll 1",
+  "map",
+  "walk BCFEB",
+  "help",
+  "quit",
+  "",
+  " ",
+]
+
+const stopping_answers: List<Text> = [
+  "You have no balls left.",
+  "You still have a ball",
+  "That would leave no possible tilts",
+  "Nothing is filled in.",
+  "Fill in ",
+  "Not yet",
+  "Every height is right!",
+  "This case is closed.",
+]
+
+// A slow model of a line. It types the commands apart, and goes only by what's typed and printed.
+fn Session.modelled_line(edit self, parts: [Text]) -> Text {
+  typed = parts.filter(part => not part.is_blank())
+  if typed.is_empty() { return @printed("") }
+
+  var said = List<Text>(), are_entries = List<Bool>(), ending = ""
+  for at, command in typed {
+    answer = @printed(command)
+    said.push(answer)
+    are_entries.push(
+      answer.starts_with("Case: ") and command is not "map" | "reveal" | "new stroll 1"
+    )
+    if command == "quit" { break }
+    if stopping_answers.any(start => answer.starts_with(start)) {
+      if at < typed.size - 1 { ending = "\n\n{skipped}" }
+      break
+    }
+  }
+
+  var kept = List<Text>()
+  for at, answer in said {
+    if not (are_entries[at] and are_entries.get(at + 1) == true) {
+      kept.push(answer)
+    } else if answer.cut_text("Your notes don't reach").1 is some(rest) {
+      kept.push("Your notes don't reach{rest}")
+    }
+  }
+
+  kept.join("\n\n") + ending
+}
+
+test "any line prints what the model does, and leaves the case as separate lines would" (
+  lines: List<List<u8>>,
+) {
+  set_time_limit(120s)
+  var joined = Session(:stroll, 1), apart = Session(:stroll, 1)
+  for picks in lines {
+    parts = picks.map(pick => moves[pick % moves.size])
+    line = parts.join(";")
+    before = copy joined
+    expect joined.printed("{line}; dance").starts_with("I don't know that command.")
+    expect joined == before
+
+    shown = joined.printed(line)
+    expect shown == apart.modelled_line(parts)
+    expect joined == apart and shown.lines().all(row => row.size <= 80)
+  }
+}

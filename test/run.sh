@@ -24,6 +24,15 @@ grep -q 'The tilts cancel out' out
   "$PROGRAM" --case 1 > out
 grep -q 'Working ranges: pines +4, walls +1' out
 
+# A line of 100,000 commands draws one map, and a mistake at its end refuses them all.
+yes 'walls -3; fill;' | head -n 50000 | tr -d '\n' > line
+{ cat line; echo 'pines 0; fill; accuse BC; check'; } | "$PROGRAM" --case 1 > out
+test "$(grep -c '^Case: ' out)" = 2
+grep -q 'Solved!' out
+{ cat line; echo 'dance'; } | "$PROGRAM" --case 1 > out
+test "$(grep -c '^Case: ' out)" = 1
+grep -q 'command 100001' out
+
 # This is the game in README.md.
 "$PROGRAM" --case 1 > out <<'LINES'
 walk BCFEB
