@@ -41,11 +41,11 @@ its scenery. Each tilt is a whole number from -4 to +4, and B's height is posted
 | A range | `pines -2 to +1` | `pines ?` |
 | A gap | `pines = walls + 3`, `pines = walls - 3` or `pines = walls` | `pines = walls ?` |
 
-A range or a gap takes a line of its own. A note replaces any earlier one on the same scenery, or the
+A range or a gap is a separate command. A note replaces any earlier one on the same scenery, or the
 same pair. A scenery's *working range* is every tilt that it can have if all your notes are true, and
 its roads show their true rise by that. While you have a gap or a range, your notes and the working
-ranges are listed under the map. A wrong note is accepted, but a line that would leave no possible
-tilts is refused.
+ranges are listed under the map. A wrong note is accepted, but a command that would leave no
+possible tilts is refused.
 
 `fill` starts from the posts, follows each road whose working range is one value, and writes the heights
 that it reaches, over yours. It changes nothing, and says why, if those roads don't add up, if a height
@@ -53,6 +53,21 @@ would be outside 0 to 99, or if it reaches only the posts. Notes and `fill` neve
 
 Hints skip what you've rightly deduced and noted, and ignore a lucky guess. Before they give a height,
 they correct any wrong note, with a line to type. With each height, they offer a shortcut by `fill`.
+
+## Several commands on one line
+Join commands with `;`. This is the game above, without its walk:
+
+    pines = walls + 3; roll BC; walls -4 to -3; roll AB
+    walls -3; fill; accuse BC; check
+
+They run from left to right, and print what they would on separate lines. But where heights, notes,
+accusations, pardons or `fill` come one after another, only the last that's carried out draws the map.
+Commands after `new` apply to the new case, and `quit` ends the program at that point.
+
+A line stops part way at a roll with no ball left, a `fetch` with a ball in hand, a note that leaves no
+possible tilts, a `fill` that's refused, a `check` that doesn't solve the case, or play on a closed case.
+The commands before it stand, and you're told if any were skipped. If any command is mistyped, nothing
+on the line is done, so it costs you nothing.
 
 ## What's proved
 The proofs are about the game's values, and stop short of the text that you type and read. They say

@@ -133,7 +133,7 @@ fn parse_entry(pair: [Text], map: RoadMap) -> Entry {
 
 fn parse_range(typed: [Text], map: RoadMap) -> Entry {
   [name, first, "to", last] = typed
-    else fail Mistake { message: "A range takes a line of its own, as in pines -2 to +1." }
+    else fail Mistake { message: "A range is a separate command, as in pines -2 to +1." }
 
   scenery = parse_scenery(name, map)
   if (first.to_int(), last.to_int()) is (some(low), some(high))
@@ -155,7 +155,7 @@ fn begins_gap(pair: [Text]) -> Bool {
 
 // This reads the command's own text, since elsewhere = only separates words.
 fn parse_gap(text: Str, map: RoadMap) -> Entry {
-  misshapen = Mistake { message: "A gap takes a line of its own, as in pines = walls + 3." }
+  misshapen = Mistake { message: "A gap is a separate command, as in pines = walls + 3." }
   (left, some(right)) = text.cut('=') else fail misshapen
   first = left.trim()
   if not words.scenery_names.has(first) { fail misshapen }

@@ -37,7 +37,7 @@ pub const rules = """
   a range that a ball shows, as in walls -4 to -3. A scenery's WORKING RANGE is
   every tilt that it can have if all your notes are true, and its roads show
   their true rise by that. Only your notes narrow it. They may be wrong, but a
-  line that would make them contradict one another is refused.
+  command that would make them contradict one another is refused.
 
   Type fill to carry the posted heights along each road whose working range is
   one value. It writes over your heights, unless those roads don't add up or a
@@ -50,7 +50,7 @@ pub const help = """
   pines -2              note a tilt; its roads then show a true rise, as "so +1"
   pines -2 to +1        note a range; pines ? rubs out a tilt or a range
   pines = walls + 3     note a gap, with +, - or neither; pines = walls ? rubs
-                        it out. A range or a gap takes a line of its own
+                        it out. A range or a gap is a separate command
   fill                  write the heights that follow from the posts and notes
   walk ABEDA            add up the roads of a loop, or of any other walk
   roll AB               roll a ball on the road from A to B
@@ -62,4 +62,9 @@ pub const help = """
   new hike 12           start a case; the level and the number are optional.
                         From the easiest: stroll, ramble, hike, trek
   rules, help, quit
+
+  Join commands with ; to type several on one line, as in
+      walls -3; fill; accuse BC; check
+  If one is refused, or check doesn't solve the case, the rest are skipped.
+  If one is mistyped, none is carried out.
   """

@@ -39,6 +39,14 @@ test "help and rules teach ranges, gaps and fill, within 80 columns" {
   expect text.contains("range") and text.lines().all(line => line.size <= 80)
 }
 
+test "help shows a line of several commands that can be typed" {
+  example = manual.help.lines().first_where(line => line.has(';') and line.ends_with("; check"))
+    else panic("it gives an example")
+  var session = Session(:stroll, 1)
+  expect session.type_line("pines 0; {example}").contains("Solved!")
+  expect not manual.help.contains("line of its own")
+}
+
 test "the top level has no harder one to offer" {
   expect invitation(:trek) == "Type new for another case."
 }
@@ -68,25 +76,25 @@ test "a mistyped line is explained, and changes nothing" {
     ("b 19 a 21", "A is posted as 20"),
     ("m 19", "The junctions are A to F."),
     ("pines 5", "A tilt is a whole number from -4 to 4"),
-    ("pines 1 to", "A range takes a line of its own, as in pines -2 to +1."),
-    ("b 19 pines 1 to 2", "A range takes a line of its own"),
-    ("pines 1 to 2 walls 0", "A range takes a line of its own"),
+    ("pines 1 to", "A range is a separate command, as in pines -2 to +1."),
+    ("b 19 pines 1 to 2", "A range is a separate command"),
+    ("pines 1 to 2 walls 0", "A range is a separate command"),
     ("pines 1 to 0", "A range has two whole numbers from -4 to 4, with the lower first."),
     ("pines -5 to 0", "A range has two whole numbers"),
     ("pines 0 to 5", "A range has two whole numbers"),
     ("pines ? to 1", "A range has two whole numbers"),
     ("crags 0 to 1", "The sceneries here are pines and walls."),
-    ("pines walls + 3", "A gap takes a line of its own, as in pines = walls + 3."),
-    ("pines = walls 3", "A gap takes a line of its own"),
-    ("pines = walls +", "A gap takes a line of its own"),
-    ("pines = walls + -3", "A gap takes a line of its own"),
-    ("pines = walls + 0 3", "A gap takes a line of its own"),
-    ("pines = walls + 3 ?", "A gap takes a line of its own"),
-    ("pines = wallsé", "A gap takes a line of its own"),
-    ("pines = walls + 99999999999999999999", "A gap takes a line of its own"),
-    ("pines = walls + 3 b 19", "A gap takes a line of its own"),
-    ("b 19 pines = walls", "A gap takes a line of its own"),
-    ("pines = 1 walls = pines", "A gap takes a line of its own"),
+    ("pines walls + 3", "A gap is a separate command, as in pines = walls + 3."),
+    ("pines = walls 3", "A gap is a separate command"),
+    ("pines = walls +", "A gap is a separate command"),
+    ("pines = walls + -3", "A gap is a separate command"),
+    ("pines = walls + 0 3", "A gap is a separate command"),
+    ("pines = walls + 3 ?", "A gap is a separate command"),
+    ("pines = wallsé", "A gap is a separate command"),
+    ("pines = walls + 99999999999999999999", "A gap is a separate command"),
+    ("pines = walls + 3 b 19", "A gap is a separate command"),
+    ("b 19 pines = walls", "A gap is a separate command"),
+    ("pines = 1 walls = pines", "A gap is a separate command"),
     ("pines = pines", "A gap is between two different sceneries."),
     ("pines = crags", "The sceneries here are pines and walls."),
     ("crags = pines ?", "The sceneries here are pines and walls."),

@@ -47,3 +47,9 @@ check
 LINES
 grep -q 'so pines - walls = +3' out
 grep -q 'Solved! The tilts are pines 0 and walls -3' out
+
+"$PROGRAM" --case 1 > out <<'LINES'
+pines = walls + 3; roll BC; walls -4 to -3; roll AB
+walls -3; fill; accuse BC; check
+LINES
+grep -q 'Solved! The tilts are pines 0 and walls -3' out
