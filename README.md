@@ -103,8 +103,11 @@ nothing of a call that crashes or never ends.
   A wrong one is blamed on the roads exactly when every height is right. The answer that `reveal`
   shows is right by the same rule, and has the true tilts. Only `check` and `reveal` close a case.
 - A roll, a fetch, a hint or a check leaves your heights, notes and accusations as they were.
-- A line that's refused changes nothing, and nor do `map`, `walk`, `help` and `rules`. Only `new`
-  changes a closed case.
+- A line that's found to have a mistake changes nothing. Nor does a command that's refused, or `map`,
+  `walk`, `help` or `rules`. Only `new` changes a closed case.
+- Once a line is read, the commands that are carried out leave the case and your record just as they
+  would one at a time. A line stops at the first refusal, `check` that doesn't solve the case or `quit`,
+  and at nothing else.
 - A ball is spent only by the first roll on a road. Each hint, fetched ball and wrong answer that the
   game handles adds one to its count, and nothing else in a case changes those counts.
 
@@ -125,6 +128,9 @@ nothing of a call that crashes or never ends.
   when it refuses, and the reason that it gives. Both are compared with a slow model.
 - Reading your lines: which are mistakes, what the others mean, that an entry is written just where
   you asked and replaces the right note, and that every height from 0 to 99 can be entered.
+- How a line is split at `;`, that commands after `new` are read against the new case, which of them
+  draw the map, and the word that some were skipped. Generated lines are compared with the same
+  commands on separate lines.
 - All drawing and wording, including the record at the end. On sample cases of each level, the tests
   read the map back, and check what's said of each ball, and each fact in a hint, against the truth.
   They also check that hints, sums, notes, `help` and `rules` fit in 80 columns.

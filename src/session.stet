@@ -31,13 +31,13 @@ pub fn Session.greeting(self) -> Text { "{manual.welcome}\n\n{@overview()}" }
 
 // `fresh_number` picks the case to start if the player asks for a new one and doesn't say which.
 pub fn Session.answer(edit self, line: [u8], fresh_number: fn() -> Number) -> Reply {
-  // A line that can't be understood changes nothing, and doesn't end the game.
+  // A line with a mistake anywhere in it changes nothing, and doesn't end the game.
   claim if commands.parse failed _ { identical(self, old self) and not result.quits }
 
   // Nor does a line whose first command is refused, even while the refusal is being explained.
   claim if Session.obey failed _ and Session.obey never returned _ { identical(self, old self) }
 
-  // What each command has to leave alone. Only `new` may change a closed case.
+  // What each command has to leave alone, on a line by itself. Only `new` may change a closed case.
   claim if last commands.parse returned [command] {
     (was_open, is_open) = (old @game.status is :open, @game.status is :open)
     keeps_rolls = @game.sheet.rolls == old @game.sheet.rolls
@@ -58,9 +58,30 @@ pub fn Session.answer(edit self, line: [u8], fresh_number: fn() -> Number) -> Re
     return Reply { answers: [paragraph(mistake.message)] }
   }
 
+  @obey_all(listed)
+}
+
+fn Session.obey_all(edit self, listed: [Command]) -> Reply {
+  // The commands that are reached leave the case and the record as they would one at a time.
+  claim Session.obey.calls.size <= listed.size
+    and identical(self, one_at_a_time(old self, listed[..Session.obey.calls.size]))
+
+  // Nothing is skipped until the line is stopped, and after that nothing is obeyed.
+  claim Session.obey.calls.size == listed.size or is_stopped()
+  claim before Session.obey(_, _) { not is_stopped() }
+
+  // However commands are combined, they spend no ball unasked, and can't touch a closed case.
+  claim if not listed.any(command => command is :new_case(_)) {
+    (listed.any(command => command is :roll(_)) or @game.sheet.rolls == old @game.sheet.rolls)
+      and (old @game.status is :open or identical(self, old self))
+  }
+
   var answers = List<Text>()
   var last_map: Size? = none  // Where the previous command's map is, if it wrote on the sheet.
   for at, command in listed {
+    invariant Session.obey.calls.size == at and not is_stopped()
+    invariant identical(self, one_at_a_time(old self, listed[..at]))
+
     outcome = @obey(command) catch refusal { :stop(explain(refusal, @game.sheet.notes)) }
     match outcome {
       :say(text) => {
@@ -85,7 +106,29 @@ pub fn Session.answer(edit self, line: [u8], fresh_number: fn() -> Number) -> Re
   Reply { answers }
 }
 
+// Whether a command so far was refused, or was one that ends its line.
+spec fn is_stopped() -> Bool {
+  Session.obey failed _ or Session.obey returned :stop(_) or Session.obey returned :quit
+}
+
+spec fn one_at_a_time(start: Session, listed: [Command]) -> Session {
+  command = listed.last() else return start
+  after_command(one_at_a_time(start, listed[..listed.size - 1]), command)
+}
+
+fn after_command(start: Session, command: Command) -> Session {
+  var session = start
+  _ = session.obey(command) catch _ {}
+  session
+}
+
 fn Session.obey(edit self, command: Command) -> Outcome {
+  // Short of a refusal, a line is ended only by a check that doesn't solve the case, or by quit.
+  claim if succeeds {
+    (result is :stop(_)) == (command is :check and @game.status is :open)
+      and (result is :quit) == (command is :quit)
+  }
+
   // A command that's refused costs nothing, and nor does one that only looks at the case.
   claim if fails or command is :map | :help | :rules | :walk(_) { identical(self, old self) }
 
