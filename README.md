@@ -70,8 +70,9 @@ The commands before it stand, and you're told if any were skipped. If any comman
 on the line is done, so it costs you nothing.
 
 ## What's proved
-The proofs are about the game's values, and stop short of the text that you type and read. They say
-nothing of a call that crashes or never ends.
+The proofs are about the game's moves, such as rolling a ball or judging an answer. It's only tested
+that what you type leads to just the right moves, and that what's printed reports them truly. Nor do
+the proofs rule out a crash or a hang.
 
 - The true rises around any loop add up to zero, and every road looks like its true rise plus the one
   tilt of its scenery.
@@ -81,19 +82,18 @@ nothing of a call that crashes or never ends.
   which only one set of heights and tilts is possible, whatever the balls show. This is checked each
   time a case is made, by a planner that's proved to accept no plan that needs luck. src/fairness.stet
   says exactly what that means.
-- Every true height is from 0 to 99, and a case has its level's least number of deceptive roads.
-  These too are checked each time a case is made.
-- The equations, ranges, tilts and heights that a hint is worded from are true. They're as true of
-  any other land that you can't yet rule out, so they give nothing away. Where a hint is worded
-  from a list of tilts that fit, the true ones are among them.
+- Every true height is from 0 to 99. A stroll has at least one deceptive road, a ramble two, a hike
+  three and a trek four. These too are checked each time a case is made.
+- The equations, ranges, tilts and heights in a hint are true. They follow from the map and the balls
+  that you've rolled, so they give nothing away. A hint's list of tilts that fit has the true ones in it.
 - A roll that a hint advises begins a plan that needs no luck, and no more balls than the level gives.
   That may be more than you have left, but no plan is sure with fewer. You can't already know what
   the ball will show.
 - A hint corrects a note or an accusation only if it's wrong, and "Everything adds up" comes only
   when your answer is right. Its correction of a note never contradicts your other notes, and it gives a
   height only when no wrong note is left.
-- Your notes never contradict one another. In an open case, well-formed entries are refused exactly
-  when they'd end up leaving no possible tilts.
+- Your notes never contradict one another. In an open case, writing heights, notes or accusations is
+  refused exactly when it would end up leaving no possible tilts.
 - A working range has every tilt that your notes allow, and they allow both of its ends. So if your
   notes are true, it holds the truth.
 - If your notes are true, `fill` writes only true heights. Whatever they are, it writes none outside 0
@@ -105,11 +105,11 @@ nothing of a call that crashes or never ends.
 - A roll, a fetch, a hint or a check leaves your heights, notes and accusations as they were.
 - A line that's found to have a mistake changes nothing. Nor does a command that's refused, or `map`,
   `walk`, `help` or `rules`. Only `new` changes a closed case.
-- Once a line is read, the commands that are carried out leave the case and your record just as they
-  would one at a time. A line stops at the first refusal, `check` that doesn't solve the case or `quit`,
-  and at nothing else.
-- A ball is spent only by the first roll on a road. Each hint, fetched ball and wrong answer that the
-  game handles adds one to its count, and nothing else in a case changes those counts.
+- Commands that are run together leave the case and your record just as they would one at a time.
+  They stop only at a refusal, a `check` that doesn't solve the case, or `quit`, and none is run
+  after that.
+- A ball is spent only by the first roll on a road. Giving a hint, fetching a ball or judging an answer
+  wrong adds one to its count on your record, and no other move changes those counts.
 
 ## What's only tested
 - That the search for a case ends. It takes a few hundredths of a second on average at the top level.
@@ -128,9 +128,11 @@ nothing of a call that crashes or never ends.
   when it refuses, and the reason that it gives. Both are compared with a slow model.
 - Reading your lines: which are mistakes, what the others mean, that an entry is written just where
   you asked and replaces the right note, and that every height from 0 to 99 can be entered.
-- How a line is split at `;`, that commands after `new` are read against the new case, which of them
-  draw the map, and the word that some were skipped. Generated lines are compared with the same
-  commands on separate lines.
+- That each command makes its own move, just once, so that your record counts only what you asked for.
+  That a command is refused just when the rules say so, and that `quit` ends the program.
+- That a line is split at `;` and all of its commands are passed on to be run, in order. That those after
+  `new` are read against the new case, which of them draw the map, and that you're told if some were
+  skipped. Generated lines are compared with the same commands on separate lines.
 - All drawing and wording, including the record at the end. On sample cases of each level, the tests
   read the map back, and check what's said of each ball, and each fact in a hint, against the truth.
   They also check that hints, sums, notes, `help` and `rules` fit in 80 columns.
