@@ -34,3 +34,32 @@ Seven deliberate slips in a scratch copy of src/session.stet all passed `stet pr
 `stet test`. They dropped a line's commands after the second, let `quit` go on, counted a hint for a
 roll, counted a wrong answer twice, made `fetch` do nothing, refused four good entries, and went on past
 a refused `fill`. So the step from a command to the moves that it makes is only tested.
+
+## 2027-01-07, at c58de33: no bug found
+
+This looked where the review above didn't: at rare cases, at the reasoning in the hints, and at the
+ticket's rule for a line with no `;`.
+
+### What was tried, on the built program
+- Every case that the program can pick by itself: numbers 1 to 99,999 of all four levels. A separate
+  model checked each one's size, revealed heights and deceptive roads, and that its balls settle it
+  whatever they show. The slowest took 0.6 s to make. In none does knowing that heights are from 0 to 99
+  rule out any tilts, so the hints waste no ball by ignoring that.
+- About 19,500 games (287,000 hints), most with right and wrong notes, heights and accusations between
+  the hints, and some with wasted balls. They included all 843 of those treks that need no ball. A model
+  read each hint as a player would:
+  - The heavy roads are the walk that's named, and its rows, sum and equation are right.
+  - What "you already know" follows from earlier hints or from deducible notes.
+  - In 4,356 harder walks, the shorter equation is right, and the list has just the tilts that fit.
+  - The new ranges are exact, and are as narrow as they can be before a ball is advised.
+  - Each correction and shortcut can be typed, and the hints finish the game. No hint took over 0.02 s.
+- A search for a hint that uses two walks together, which the review above didn't reach. By the model,
+  no trek up to 99,999 has one, with any true ranges noted. In the 169 that have two independent harder
+  walks, some one walk always narrows a range. So only the test on a made-up map reaches that hint.
+- 200,000 lines with no `;`, some with odd spaces and signs, on this build and on 110c369, from before
+  the ticket. They differ only in `help`, `rules` and the two answers that asked for a line of its own.
+- Input that's non-blocking, arrives in pieces or is closed; Ctrl-D in the middle of a line; stopping and
+  resuming; a terminal that hangs up; and output to a full disk. A walk of 800,000 roads, and one command
+  of 400,000 notes or 500,000 accusations, each took under a second.
+
+There's nothing new for the owner to decide. The two questions above still stand.
