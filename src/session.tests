@@ -6,14 +6,16 @@ fn valley_session() -> Session {
   Session { game: Game(cases.offer(:stroll, 1, valley(), valley_map()) else panic("it's fair")) }
 }
 
-// The answer to a line, with a blank line between its parts.
-fn Session.printed(edit self, line: Str) -> Text {
-  reply = @answer(line, () => 77)
+// The answer to a line, with a blank line between its parts. A new with no number gets `picked`.
+fn Session.printed(edit self, line: Str, picked: Number = 77) -> Text {
+  reply = @answer(line, () => picked)
   (reply.answers + if reply.quits { [copy "(quit)"] } else { [] }).join("\n\n")
 }
 
 // The same, with its wrapped lines joined again.
-fn Session.type_line(edit self, line: Str) -> Text { @printed(line).replace("\n", " ") }
+fn Session.type_line(edit self, line: Str, picked: Number = 77) -> Text {
+  @printed(line, picked).replace("\n", " ")
+}
 
 test "new keeps the level and picks a number, unless it's told them" {
   var session = valley_session()
@@ -1150,4 +1152,59 @@ test "any line prints what the model does, and leaves the case as separate lines
     expect shown == apart.modelled_line(parts)
     expect joined == apart and shown.lines().all(row => row.size <= 80)
   }
+}
+
+const unpicked_map =
+  "The new map hasn't been picked yet. Give new a case number, or look at the new map first."
+
+fn in_command(position: Int) -> Text {
+  "That's in command {position}, and nothing on the line was done."
+}
+
+test "a command that needs the map is a mistake after a new with no number, whichever is picked" {
+  (line, position) = each(
+    ("new trek; roll AB", 2),
+    ("new; A 50", 2),
+    ("new; pines 0", 2),
+    ("new; pines = walls ?", 2),
+    ("new; accuse BC", 2),
+    ("new; pardon BC", 2),
+    ("new; walk BCFEB", 2),
+    ("new; roll", 2),
+    ("new trek 95; new; dunes -4", 3),
+  )
+
+  // Trek 8 has no road AB, and trek 95 has.
+  var session = Session(:stroll, 1)
+  expect session.type_line(line, picked: each(8, 95)) == "{unpicked_map} {in_command(position)}"
+  expect session == Session(:stroll, 1)
+  expect session.type_line("map").starts_with("Case: stroll 1    Balls left: 2 ")
+}
+
+test "a line that's refused for a map that isn't picked costs nothing" {
+  var session = Session(:stroll, 1)
+  expect session.type_line("roll AB; hint; new; hint; roll AB") == "{unpicked_map} {in_command(5)}"
+  solved = session.type_line("pines 0 walls -3; fill; accuse BC; check")
+  expect solved.contains("Balls left: 2 ") and solved.contains("A flawless survey.")
+}
+
+test "other commands may follow a new with no number, and the next line is read against its map" {
+  var joined = Session(:stroll, 1), apart = Session(:stroll, 1)
+  expect joined.printed("new ramble; hint; rules")
+    == apart.printed_apart(["new ramble 77", "hint", "rules"])
+  expect joined.type_line("roll AZ") == "The junctions are A to I."
+  expect joined.type_line("roll {words.road(joined.game.case.map.roads[0])}")
+    .starts_with("The ball")
+}
+
+test "it's the latest new that decides whether the map is known" {
+  var joined = Session(:stroll, 1), apart = Session(:stroll, 1)
+  shown = joined.printed("new trek; new 95; dunes -4; fill")
+  expect shown
+    == apart.printed_apart(["new trek 77", "new 95"]) + "\n\n" + apart.printed("dunes -4; fill")
+  expect shown.count("Case: trek 95 ") == 2 and shown.contains("(K 36)")
+
+  var session = Session(:stroll, 1)
+  expect session.printed("new trek 95; dunes -4; new")
+    == apart.printed_apart(["new trek 95", "dunes -4", "new trek 77"])
 }
