@@ -46,6 +46,18 @@ pub fn parse(line: [u8], case: Case, fresh_number: fn() -> Number) -> List<Comma
   listed
 }
 
+// Whether a line is a mistake, and what's said of it, never depends on the numbers that are picked.
+pub proof fn mistakes_ignore_picks(
+  line: [u8],
+  case: Case,
+  some_picks: fn() -> Number,
+  other_picks: fn() -> Number,
+) {
+  claim if parse(line, case, some_picks) fails Mistake(mistake) {
+    parse(line, case, other_picks) fails Mistake(other) and other == mistake
+  }
+}
+
 fn parse_command(part: [u8], case: Case, fresh_number: fn() -> Number) -> Command {
   map = case.map
   text = part.utf8() else fail Mistake { message: "That line isn't text that I can read." }

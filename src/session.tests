@@ -1208,3 +1208,60 @@ test "it's the latest new that decides whether the map is known" {
   expect session.printed("new trek 95; dunes -4; new")
     == apart.printed_apart(["new trek 95", "dunes -4", "new trek 77"])
 }
+
+// Each kind of command that needs the map: well formed or not, and fitting some maps or none.
+const map_commands: List<Text> = [
+  "roll AB", "r FI", "roll", "walk BCFEB", "W a", "accuse BC", "accuse", "pardon BC", "pardon AZ",
+  "A 50", "b=?", "G 50", "M 19", "C 100", "C 1 D", "pines 0", "crags -1", "walls ?", "pines",
+  "pines 1 to 2", "pines 2 to 1", "pines = walls + 3", "pines=walls?", "pines = pines",
+]
+
+fn mistake_in(line: Str, case: Case, picked: Number = 77) -> Text? {
+  _ = commands.parse(line, case, () => picked) catch mistake { return mistake.message }
+  none
+}
+
+test "after a new with no number, every command that needs the map is the same mistake" {
+  expect mistake_in("new; {each(map_commands)}", Case(:stroll, 1))
+    == "{unpicked_map} {in_command(2)}"
+}
+
+test "a command that needs no map is read as usual after a new with no number" {
+  command = each("map", "m", "help", "?", "rules", "q", "fetch", "fill", "hint", "check", "reveal")
+  case = Case(:stroll, 1)
+  expect mistake_in("new; {command}", case) is none
+  expect mistake_in("new; {command} AB", case) == "Type {command} by itself. {in_command(2)}"
+}
+
+// A slow model of what's said of the first mistake among several commands that are typed on
+// stroll 1. It reads each command by itself, and picks no number.
+fn modelled_mistake(parts: [Text]) -> Text? {
+  var level = Level.stroll, number: Number? = 1
+  for at, part in parts {
+    mistake = match number {
+      some(known) => mistake_in(part, Case(level, known))
+      none if map_commands.has(part) => some(copy unpicked_map)
+      none => mistake_in(part, Case(:stroll, 1))
+    }
+
+    if mistake is some(said) { return "{said} {in_command(at + 1)}" }
+    if part.starts_with("new") {
+      if part.contains("ramble") { level = :ramble }
+      number = if part.ends_with("2") { 2 } else { none }
+    }
+  }
+
+  none
+}
+
+test "the first mistake in any three commands is the model's, whichever number would be picked" {
+  choices: List<Text> = [
+    "new", "new ramble", "new 2", "new ramble 2", "new 0", "A 50", "G 50", "hint", "dance",
+  ]
+  parts = [each(choices), each(choices), each(choices)]
+
+  // A is posted on stroll 2, and not on stroll 1.
+  for picked in [1, 2] {
+    expect mistake_in(parts.join("; "), Case(:stroll, 1), picked) == modelled_mistake(parts)
+  }
+}
