@@ -1,10 +1,5 @@
 # Notes
 
-## Open question
-- What should a mistyped command do to the others on its line? It isn't one of the six things that
-  stop a line part way, and by rule 7 the line must cost nothing. So none of the line is carried out,
-  even if the mistake comes after `quit`, or after a command that would have stopped it.
-
 ## Rules that must always hold
 1. Any round trip ends at the height where it began.
 2. Roads in the same scenery are all wrong by the same amount.
@@ -22,6 +17,8 @@
 11. My notes never contradict one another.
 12. Commands that are carried out from one line leave the case and my record just as they would on
     separate lines.
+13. Whether a line is a mistake, and what I'm told about it, never depends on a case number that the
+    program picks for that line.
 
 ## Other rules that a player would notice
 - Every road has an arrow, east or south, and a scenery adds its tilt to each of its roads along the
@@ -58,6 +55,11 @@
   commands draws the map once.
 - A command after `new` is read against the new case, so it's a mistake if it names what isn't on that
   map. Each `new` with no number picks its own.
+- If the latest `new` before it on its line has no number, a `roll`, `walk`, `accuse`, `pardon`, height
+  or note is a mistake, with one answer whether or not it's well formed. What can't be recognized as one
+  of those, such as a junction's letter alone or bytes that aren't text, gets its usual answer.
+- A mistake anywhere refuses the whole line, even after `quit`, or after a command that would have
+  stopped the line. Only the first mistake is reported.
 - The answer to a mistake among several commands says which one it's in, not counting empty ones, and
   that nothing was done.
 - Where heights, notes, accusations, pardons or `fill` come one after another on a line, only the last

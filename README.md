@@ -64,6 +64,11 @@ They run from left to right, and print what they would on separate lines. But wh
 accusations, pardons or `fill` come one after another, only the last that's carried out draws the map.
 Commands after `new` apply to the new case, and `quit` ends the program at that point.
 
+If the latest `new` on the line so far has no number, its map hasn't been picked yet. So a `roll`, `walk`,
+`accuse`, `pardon`, height or note after it is always a mistake, and so is rubbing one out. Give `new` a
+case number, or look at the new map and go on with another line. Other commands may still follow, as in
+`new ramble; hint`.
+
 A line stops part way at a roll with no ball left, a `fetch` with a ball in hand, a note that leaves no
 possible tilts, a `fill` that's refused, a `check` that doesn't solve the case, or play on a closed case.
 The commands before it stand, and you're told if any were skipped. If any command is mistyped, nothing
@@ -105,6 +110,8 @@ the proofs rule out a crash or a hang.
 - A roll, a fetch, a hint or a check leaves your heights, notes and accusations as they were.
 - A line that's found to have a mistake changes nothing. Nor does a command that's refused, or `map`,
   `walk`, `help` or `rules`. Only `new` changes a closed case.
+- Whether a line is found to have a mistake, and the explanation that's given for it, never depend on a
+  case number that the program picks for that line.
 - Commands that are run together leave the case and your record just as they would one at a time.
   They stop only at a refusal, a `check` that doesn't solve the case, or `quit`, and none is run
   after that.
@@ -133,6 +140,8 @@ the proofs rule out a crash or a hang.
 - That a line is split at `;` and all of its commands are passed on to be run, in order. That those after
   `new` are read against the new case, which of them draw the map, and that you're told if some were
   skipped. Generated lines are compared with the same commands on separate lines.
+- Which commands are mistakes after a `new` with no number, and that you're told of a line's first
+  mistake. Lines of three commands are compared with a slow model.
 - All drawing and wording, including the record at the end. On sample cases of each level, the tests
   read the map back, and check what's said of each ball, and each fact in a hint, against the truth.
   They also check that hints, sums, notes, `help` and `rules` fit in 80 columns.

@@ -24,23 +24,18 @@ pub type Command =
 // What was wrong with a line, in words for the player.
 pub data Mistake { message: Text }
 
+// A command as it's read, before any case number has been picked for its line.
+type Request = ready(Command) | unpicked_case(Level)
+
 // Reads all of a line's commands before any is obeyed, so that a mistake in one costs nothing.
 // `fresh_number` picks the case to start if the player asks for a new one and doesn't say which.
 pub fn parse(line: [u8], case: Case, fresh_number: fn() -> Number) -> List<Command> {
-  parts = line.split(';').filter(part => part.skip(0, separators) < part.size)
-  if parts.is_empty() { return [:map] }
-
-  var listed = List<Command>(), current = copy case
-  for at, part in parts {
-    command = parse_command(part, current, fresh_number) catch mistake {
-      if parts.size == 1 { fail mistake }
-      fail Mistake {
-        message: "{mistake.message} That's in command {at + 1}, and nothing on the line was done.",
-      }
-    }
-
-    if command is :new_case(next) { current = next }
-    listed.push(command)
+  var listed = List<Command>()
+  for request in take parse_requests(line, case) {
+    listed.push(match take request {
+      :ready(command) => command
+      :unpicked_case(level) => :new_case(Case(level, fresh_number()))
+    })
   }
 
   listed
@@ -58,8 +53,33 @@ pub proof fn mistakes_ignore_picks(
   }
 }
 
-fn parse_command(part: [u8], case: Case, fresh_number: fn() -> Number) -> Command {
-  map = case.map
+fn parse_requests(line: [u8], case: Case) -> List<Request> {
+  parts = line.split(';').filter(part => part.skip(0, separators) < part.size)
+  if parts.is_empty() { return [:ready(:map)] }
+
+  var requests = List<Request>(), level = case.level, map: RoadMap? = case.map
+  for at, part in parts {
+    request = parse_request(part, level, map) catch mistake {
+      if parts.size == 1 { fail mistake }
+      fail Mistake {
+        message: "{mistake.message} That's in command {at + 1}, and nothing on the line was done.",
+      }
+    }
+
+    match request {
+      :ready(:new_case(next)) => (level, map) = (next.level, next.map)
+      :unpicked_case(next_level) => (level, map) = (next_level, none)
+      :ready(_) => {}
+    }
+
+    requests.push(request)
+  }
+
+  requests
+}
+
+// There's no map after a `new` with no number.
+fn parse_request(part: [u8], level: Level, map: RoadMap?) -> Request {
   text = part.utf8() else fail Mistake { message: "That line isn't text that I can read." }
   lowered = text.lower_ascii()
   typed = lowered.split_in(separators).filter(word => not word.is_empty()).map(word => copy word)
@@ -69,28 +89,32 @@ fn parse_command(part: [u8], case: Case, fresh_number: fn() -> Number) -> Comman
   // This comes first, since M is a junction as well as short for map.
   if words.scenery_names.has(verb)
       or (verb.size == 1 and rest.first() is some(value) and is_value(value)) {
-    if typed.chunks(2).any(pair => begins_gap(pair)) { return :write([parse_gap(lowered, map)]) }
-    if typed.has("to") { return :write([parse_range(typed, map)]) }
-    return :write(typed.chunks(2).map(pair => parse_entry(pair, map)))
+    return :ready(:write(parse_entries(lowered, typed, needed(map))))
   }
 
   // A command that costs anything can't have a junction's letter for short.
-  match verb {
+  :ready(match verb {
     "map" | "m" => alone(:map, verb, rest)
     "help" | "?" => alone(:help, verb, rest)
     "rules" => alone(:rules, verb, rest)
     "quit" | "q" | "exit" => alone(:quit, verb, rest)
-    "roll" | "r" => :roll(parse_one_road(rest, map))
+    "roll" | "r" => :roll(parse_one_road(rest, needed(map)))
     "fetch" => alone(:fetch, verb, rest)
     "fill" => alone(:fill, verb, rest)
-    "accuse" => :write(parse_roads(verb, rest, map).map(road => Entry.accuse(road)))
-    "pardon" => :write(parse_roads(verb, rest, map).map(road => Entry.pardon(road)))
-    "walk" | "w" => :walk(parse_walk(rest, map))
+    "accuse" => :write(parse_roads(verb, rest, needed(map)).map(road => Entry.accuse(road)))
+    "pardon" => :write(parse_roads(verb, rest, needed(map)).map(road => Entry.pardon(road)))
+    "walk" | "w" => :walk(parse_walk(rest, needed(map)))
     "hint" => alone(:hint, verb, rest)
     "check" => alone(:check, verb, rest)
     "reveal" => alone(:reveal_answer, verb, rest)
-    "new" => parse_new(rest, case.level, fresh_number)
+    "new" => return parse_new(rest, level)
     else => fail Mistake { message: "I don't know that command. Type help for the list." }
+  })
+}
+
+fn needed(map: RoadMap?) -> read RoadMap {
+  map else fail Mistake {
+    message: "The new map hasn't been picked yet. Give new a case number, or look at the new map first.",
   }
 }
 
@@ -101,7 +125,7 @@ fn alone(command: Command, verb: Str, rest: [Text]) -> Command {
   command
 }
 
-fn parse_new(rest: [Text], current: Level, fresh_number: fn() -> Number) -> Command {
+fn parse_new(rest: [Text], current: Level) -> Request {
   var level: Level? = none, number: Number? = none
   for word in rest {
     if level is none and Level.from_name(word) is some(named) {
@@ -116,10 +140,17 @@ fn parse_new(rest: [Text], current: Level, fresh_number: fn() -> Number) -> Comm
     }
   }
 
-  :new_case(Case(level else current, number else fresh_number()))
+  given = number else return :unpicked_case(level else current)
+  :ready(:new_case(Case(level else current, given)))
 }
 
 fn is_value(word: Str) -> Bool { word == "?" or word.bytes.any(byte => byte.is_digit()) }
+
+fn parse_entries(text: Str, typed: [Text], map: RoadMap) -> List<Entry> {
+  if typed.chunks(2).any(pair => begins_gap(pair)) { return [parse_gap(text, map)] }
+  if typed.has("to") { return [parse_range(typed, map)] }
+  typed.chunks(2).map(pair => parse_entry(pair, map))
+}
 
 fn parse_entry(pair: [Text], map: RoadMap) -> Entry {
   [name, value] = pair else {
