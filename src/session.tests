@@ -944,7 +944,6 @@ test "a mistake anywhere in a line costs nothing, and is all that's answered" {
     ("hint; quit; dance; dance", "dance", 3),
     ("fetch; pines = walls 3", "pines = walls 3", 2),
     ("dunes -4; new trek 95", "dunes -4", 1),
-    ("new trek 95; dunes -4; new stroll 1; dunes -4", "dunes -4", 4),
   )
 
   var session = Session(:stroll, 1)
@@ -1264,4 +1263,47 @@ test "the first mistake in any three commands is the model's, whichever number w
   for picked in [1, 2] {
     expect mistake_in(parts.join("; "), Case(:stroll, 1), picked) == modelled_mistake(parts)
   }
+}
+
+test "a mistake names the case of the latest new before it, if that has a number" {
+  (line, mistake, position, case) = each(
+    ("new trek 8; roll AB", "No road joins A and B.", 2, "trek 8"),
+    ("new 2; A 50", "A is posted as 34, so leave it out.", 2, "stroll 2"),
+    ("new trek 8; new stroll 2; G 50", "The junctions are A to F.", 3, "stroll 2"),
+    (
+      "new trek 95; dunes -4; new stroll 1; dunes -4",
+      "The sceneries here are pines and walls.",
+      4,
+      "stroll 1",
+    ),
+    ("new trek; new 95; hint; Z 1", "The junctions are A to P.", 4, "trek 95"),
+    ("new stroll 1; dance", "I don't know that command. Type help for the list.", 2, "stroll 1"),
+    (
+      "new trek 9223372036854775807; Z 1",
+      "The junctions are A to P.",
+      2,
+      "trek 9223372036854775807",
+    ),
+  )
+
+  var session = Session(:stroll, 1)
+  shown = session.printed(line)
+  expect shown.replace("\n", " ") == "{mistake} {in_command(position)} That command was for {case}."
+  expect shown.lines().all(row => row.size <= 80)
+  expect session == Session(:stroll, 1)
+}
+
+test "any other mistake names no case, and only a line's first is told" {
+  unknown = "I don't know that command. Type help for the list."
+  (line, mistake, position) = each(
+    ("new trek; dance", unknown, 2),
+    ("new trek 8; new; dance", unknown, 3),
+    ("G 50; new trek 8", "The junctions are A to F.", 1),
+    ("dance; new; roll AB", unknown, 1),
+    ("quit; dance", unknown, 2),
+  )
+
+  var session = Session(:stroll, 1)
+  expect session.type_line(line) == "{mistake} {in_command(position)}"
+  expect session == Session(:stroll, 1)
 }
