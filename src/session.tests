@@ -1243,7 +1243,16 @@ fn modelled_mistake(parts: [Text]) -> Text? {
       none => mistake_in(part, Case(:stroll, 1))
     }
 
-    if mistake is some(said) { return "{said} {in_command(at + 1)}" }
+    if mistake is some(said) {
+      told = "{said} {in_command(at + 1)}"
+      is_after_new = parts[..at].any(earlier => earlier.starts_with("new"))
+      if is_after_new and number is some(known) {
+        return "{told} That command was for {level.name} {known}."
+      }
+
+      return told
+    }
+
     if part.starts_with("new") {
       if part.contains("ramble") { level = :ramble }
       number = if part.ends_with("2") { 2 } else { none }
@@ -1306,4 +1315,18 @@ test "any other mistake names no case, and only a line's first is told" {
   var session = Session(:stroll, 1)
   expect session.type_line(line) == "{mistake} {in_command(position)}"
   expect session == Session(:stroll, 1)
+}
+
+test "after a new with any number, a mistake is told as it is on that case, and names it" (
+  level: Level,
+  number: Number,
+  first: u8,
+  second: u8,
+) {
+  set_time_limit(120s)
+  command = [first, second].map(pick => vocabulary[pick % vocabulary.size]).join(" ")
+  name = "{level.name} {number}"
+  expect mistake_in("new {name}; {command}", Case(:stroll, 1))
+    == mistake_in(command, Case(level, number))
+      .map(said => "{said} {in_command(2)} That command was for {name}.")
 }
