@@ -61,7 +61,8 @@
 - A mistake anywhere refuses the whole line, even after `quit`, or after a command that would have
   stopped the line. Only the first mistake is reported.
 - The answer to a mistake among several commands says which one it's in, not counting empty ones, and
-  that nothing was done.
+  that nothing was done. If the latest `new` before it has a number, the answer also names that case by
+  level and number, even if the mistake has nothing to do with the map.
 - Where heights, notes, accusations, pardons or `fill` come one after another on a line, only the last
   that's carried out draws the map. Anything else that they print stays, in order.
 - Six things stop a line part way: a roll with no ball left, a `fetch` with a ball in hand, a note that

@@ -72,7 +72,8 @@ case number, or look at the new map and go on with another line. Other commands 
 A line stops part way at a roll with no ball left, a `fetch` with a ball in hand, a note that leaves no
 possible tilts, a `fill` that's refused, a `check` that doesn't solve the case, or play on a closed case.
 The commands before it stand, and you're told if any were skipped. If any command is mistyped, nothing
-on the line is done, so it costs you nothing.
+on the line is done, so it costs you nothing. You're told of the first mistake, and if the latest `new`
+before it has a number, which case that is.
 
 ## What's proved
 The proofs are about the game's moves, such as rolling a ball or judging an answer. It's only tested
@@ -140,8 +141,8 @@ the proofs rule out a crash or a hang.
 - That a line is split at `;` and all of its commands are passed on to be run, in order. That those after
   `new` are read against the new case, which of them draw the map, and that you're told if some were
   skipped. Generated lines are compared with the same commands on separate lines.
-- Which commands are mistakes after a `new` with no number, and that you're told of a line's first
-  mistake. Lines of three commands are compared with a slow model.
+- Which commands are mistakes after a `new` with no number, that you're told of a line's first mistake,
+  and which case the answer names. Lines of three commands are compared with a slow model.
 - All drawing and wording, including the record at the end. On sample cases of each level, the tests
   read the map back, and check what's said of each ball, and each fact in a hint, against the truth.
   They also check that hints, sums, notes, `help` and `rules` fit in 80 columns.

@@ -58,12 +58,10 @@ fn parse_requests(line: [u8], case: Case) -> List<Request> {
   if parts.is_empty() { return [:ready(:map)] }
 
   var requests = List<Request>(), level = case.level, map: RoadMap? = case.map
-  for at, part in parts {
+  for part in parts {
     request = parse_request(part, level, map) catch mistake {
       if parts.size == 1 { fail mistake }
-      fail Mistake {
-        message: "{mistake.message} That's in command {at + 1}, and nothing on the line was done.",
-      }
+      fail Mistake { message: "{mistake.message} {whereabouts(requests)}" }
     }
 
     match request {
@@ -76,6 +74,15 @@ fn parse_requests(line: [u8], case: Case) -> List<Request> {
   }
 
   requests
+}
+
+// Says which command a mistake is in. If the line gave the number of that command's case, it names
+// the case too, since that isn't the map on the screen.
+fn whereabouts(earlier: [Request]) -> Text {
+  place = "That's in command {earlier.size + 1}, and nothing on the line was done."
+  latest_new = earlier.last_where(request => request is :ready(:new_case(_)) | :unpicked_case(_))
+  some(:ready(:new_case(case))) = latest_new else return place
+  "{place} That command was for {case.level.name} {case.number}."
 }
 
 // There's no map after a `new` with no number.
