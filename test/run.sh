@@ -33,6 +33,11 @@ grep -q 'Solved!' out
 test "$(grep -c '^Case: ' out)" = 1
 grep -q 'command 100001' out
 
+# A line with a mistake makes up none of the cases that it leaves to be picked, however many.
+{ yes 'new trek;' | head -n 100000 | tr -d '\n'; echo 'roll AB'; } | "$PROGRAM" --case 1 > out
+test "$(grep -c '^Case: ' out)" = 1
+tr '\n' ' ' < out | grep -q "look at the new map first. That's in command 100001,"
+
 # This is the game in README.md.
 "$PROGRAM" --case 1 > out <<'LINES'
 walk BCFEB
