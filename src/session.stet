@@ -11,7 +11,7 @@ import ./ledger
 import ./manual
 import ./words { paragraph }
 
-pub type Session { game: Game }
+pub type Session { pub readonly game: Game }
 
 // What to print for a line, in order, and whether the program then ends.
 pub data Reply { answers: List<Text> = [], quits: Bool = false }

@@ -2,6 +2,9 @@ import ./fact_check
 import ./model
 import ./samples { valley, valley_map }
 
+// Only this module can start a session on a case that was made by hand.
+pub fn session_on(case: Case) -> Session { Session { game: Game(case) } }
+
 fn valley_session() -> Session {
   Session { game: Game(cases.offer(:stroll, 1, valley(), valley_map()) else panic("it's fair")) }
 }
@@ -22,31 +25,6 @@ test "new keeps the level and picks a number, unless it's told them" {
   expect session.type_line("NEW ramble 5").starts_with("Case: ramble 5 ")
   expect session.type_line("new").starts_with("Case: ramble 77 ")
   expect session.type_line("new 3").starts_with("Case: ramble 3 ")
-}
-
-// No case could be settled without the range of the tilts, so it has to be the solver's own.
-test "the player is told the true range of the tilts, the balls in hand and the commands" {
-  var session = valley_session()
-  range = "from -{max_tilt} to +{max_tilt}"
-  expect max_tilt == 4 and session.type_line("rules").contains("whole number, {range}.")
-  expect session.greeting().contains("Case: stroll 1    Balls left: 2    Each tilt is {range}\n")
-  _ = session.type_line("roll ab")
-  expect session.type_line("map").starts_with("Case: stroll 1    Balls left: 1 ")
-  expect session.type_line("help").contains("roll a ball on the road from A to B")
-}
-
-test "help and rules teach ranges, gaps and fill, within 80 columns" {
-  text = each(manual.help, manual.rules)
-  expect [" to ", "pines = walls + 3", "fill "].all(lesson => text.contains(lesson))
-  expect text.contains("range") and text.lines().all(line => line.size <= 80)
-}
-
-test "help shows a line of several commands that can be typed" {
-  example = manual.help.lines().first_where(line => line.has(';') and line.ends_with("; check"))
-    else panic("it gives an example")
-  var session = Session(:stroll, 1)
-  expect session.type_line("pines 0; {example}").contains("Solved!")
-  expect not manual.help.contains("line of its own")
 }
 
 test "the top level has no harder one to offer" {
@@ -187,47 +165,6 @@ test "a command's other name does just what the command does" {
 test "any bytes at all get an answer" (line: List<u8>) {
   var session = valley_session()
   _ = session.answer(line, () => 1)
-}
-
-test "balls run out, a road is paid for once, and a ball can be fetched" {
-  var session = valley_session()
-  first = "The ball rolls from A down to B. You would swear that it rolled uphill! Balls left: 1."
-  expect session.type_line("roll AB") == first
-  expect session.type_line("r b-a") == first
-  expect session.type_line("roll b c") == "The ball rolls from C down to B. Balls left: 0."
-  expect session.type_line("roll DE").starts_with("You have no balls left.")
-  expect session.type_line("fetch").starts_with("You trudge")
-  expect session.type_line("roll DE") == "The ball rolls from D down to E. Balls left: 0."
-}
-
-// The expected words are worked out from the true heights alone.
-test "a ball is truthfully told of and drawn, however its road looks and whichever way it slopes" {
-  var kinds_of_road = Set<(Int, Int)>()
-  for fresh in Level.all.flat_map(level => [Session(level, 2), Session(level, 12)]) {
-    level = fresh.game.case.level
-    heights = fresh.game.case.land.heights
-    for road in fresh.game.case.map.roads {
-      (from, to) = (words.junction(road.from), words.junction(road.to))
-      rise = heights[road.to] - heights[road.from]
-      (upper, lower) = if rise > 0 { (to, from) } else { (from, to) }
-      (motion, note) = if rise == 0 {
-        ("stays put between {from} and {to}", copy "ball still")
-      } else {
-        ("rolls from {upper} down to {lower}", "ball to {lower}")
-      }
-
-      wonder = if road.looks * rise < 0 { " You would swear that it rolled uphill!" } else { "" }
-      var session = copy fresh
-      expect session.type_line("roll {to}{from}")
-        == "The ball {motion}.{wonder} Balls left: {level.balls - 1}."
-      map = session.type_line("map")
-      expect map.contains(note) and map.count("ball ") == 1
-      kinds_of_road.add((road.looks.sign(), rise.sign()))
-    }
-  }
-
-  // The roads looked to fall, to be level and to climb, and each of those truly did all three.
-  expect kinds_of_road.size == 9
 }
 
 test "heights and tilts are written several at a time, and rubbed out" {
@@ -373,12 +310,6 @@ test "giving up shows the answer, which can't then be handed in" {
   expect session.type_line("check").starts_with("This case is closed.")
   _ = session.type_line("new")
   expect session.type_line("check").starts_with("Fill in")
-}
-
-test "a walk is added up for free" {
-  var session = valley_session()
-  expect session.type_line("walk A-B-E-D-A").ends_with("so 2 x pines - 2 x walls = +8.")
-  expect session == valley_session()
 }
 
 test "hints talk a player through the valley" {
@@ -542,16 +473,6 @@ test "any jumble of the game's words is obeyed, or else changes nothing" (
     _ = session.type_line(line)
     _ = commands.parse(line, before.game.case, () => 77) catch _ { expect session == before }
   }
-}
-
-test "the long sum on trek 119 goes on to a second line" {
-  var session = Session(:trek, 119)
-  reply = session.printed("walk LHGCBAEFJNO")
-  expect reply.lines().filter(line => line.size > 80) == []
-  expect reply.lines()[10..12] == [
-    "  In all   looks +12   truly +12 - 3 x pines + walls - 2 x crags + 3 x heath",
-    "                             + dunes",
-  ]
 }
 
 test "the hints finish trek 95 without a ball, whether or not any are left" {

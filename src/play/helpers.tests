@@ -1,0 +1,41 @@
+// What the tests share in order to play the game by typing. Each other file in this folder plays
+// one subject.
+import ../cases { Level, Number }
+import ../game { Game }
+import ../samples { valley, valley_map }
+import ../session { Session, session_on }
+
+// The number that a `new` with no number gets, unless a test gives another.
+pub const picked_number = 77
+
+// Someone at the keyboard. Two players are equal if their cases and records are.
+pub data Player { session: Session }
+
+pub fn Player.new(level: Level, number: Number) -> Player {
+  Player { session: Session(level, number) }
+}
+
+// Plays the hand-made case of samples.tests.
+pub fn valley_player() -> Player {
+  Player {
+    session: session_on(cases.offer(:stroll, 1, valley(), valley_map()) else panic("it's fair")),
+  }
+}
+
+pub fn Player.game(self) -> read Game { @session.game }
+
+// Types one line, and returns its answers as they're printed, with a blank line between them.
+pub fn Player.printed(edit self, line: Str, picked: Number = picked_number) -> Text {
+  reply = @session.answer(line, () => picked)
+  (reply.answers + if reply.quits { [copy "(quit)"] } else { [] }).join("\n\n")
+}
+
+// The same, with a space for each line break, so that it doesn't matter where a sentence wraps.
+pub fn Player.type_line(edit self, line: Str, picked: Number = picked_number) -> Text {
+  @printed(line, picked).replace("\n", " ")
+}
+
+// Types each of these on a line of its own, and returns all that's printed.
+pub fn Player.one_by_one(edit self, lines: [Str]) -> Text {
+  lines.map(line => @printed(line)).join("\n\n")
+}
