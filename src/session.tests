@@ -1,5 +1,6 @@
 import ./fact_check
 import ./model
+import ./play/helpers { in_command, valley_heights, vocabulary }
 import ./samples { valley, valley_map }
 
 // Only this module can start a session on a case that was made by hand.
@@ -34,137 +35,6 @@ test "the top level has no harder one to offer" {
 test "an empty line draws the map" {
   var session = valley_session()
   expect session.type_line("  ").contains("[A 20]-- pines +2 -->(B  ?)")
-}
-
-test "a mistyped line is explained, and changes nothing" {
-  (line, explanation) = each(
-    ("dance", "I don't know that command."),
-    ("quit now", "Type quit by itself."),
-    ("roll", "Name one road by its two ends, as in roll AB."),
-    ("roll abc", "Name one road"),
-    ("roll ae", "No road joins A and E."),
-    ("roll aa", "No road joins A and A."),
-    ("roll ag", "The junctions are A to F."),
-    ("roll é", "The junctions are A to F."),
-    ("fetch", "You still have a ball in hand."),
-    ("b 19 c", "Give each junction or scenery a number"),
-    ("pines", "Give each junction or scenery a number"),
-    ("b 19 c 100", "A height is a whole number from 0 to 99"),
-    ("b -1", "A height is a whole number from 0 to 99"),
-    ("b 1.5", "A height is a whole number"),
-    ("b 99999999999999999999", "A height is a whole number"),
-    ("b 19 a 21", "A is posted as 20"),
-    ("m 19", "The junctions are A to F."),
-    ("pines 5", "A tilt is a whole number from -4 to 4"),
-    ("pines 1 to", "A range is a separate command, as in pines -2 to +1."),
-    ("b 19 pines 1 to 2", "A range is a separate command"),
-    ("pines 1 to 2 walls 0", "A range is a separate command"),
-    ("pines 1 to 0", "A range has two whole numbers from -4 to 4, with the lower first."),
-    ("pines -5 to 0", "A range has two whole numbers"),
-    ("pines 0 to 5", "A range has two whole numbers"),
-    ("pines ? to 1", "A range has two whole numbers"),
-    ("crags 0 to 1", "The sceneries here are pines and walls."),
-    ("pines walls + 3", "A gap is a separate command, as in pines = walls + 3."),
-    ("pines = walls 3", "A gap is a separate command"),
-    ("pines = walls +", "A gap is a separate command"),
-    ("pines = walls + -3", "A gap is a separate command"),
-    ("pines = walls + 0 3", "A gap is a separate command"),
-    ("pines = walls + 3 ?", "A gap is a separate command"),
-    ("pines = wallsé", "A gap is a separate command"),
-    ("pines = walls + 99999999999999999999", "A gap is a separate command"),
-    ("pines = walls + 3 b 19", "A gap is a separate command"),
-    ("b 19 pines = walls", "A gap is a separate command"),
-    ("pines = 1 walls = pines", "A gap is a separate command"),
-    ("pines = pines", "A gap is between two different sceneries."),
-    ("pines = crags", "The sceneries here are pines and walls."),
-    ("crags = pines ?", "The sceneries here are pines and walls."),
-    ("crags 1", "The sceneries here are pines and walls."),
-    ("accuse", "Name each road by its two ends, as in accuse AB."),
-    ("accuse ab c", "Name each road"),
-    ("accuse ab ae", "No road joins A and E."),
-    ("walk a", "List the junctions in order"),
-    ("walk abf", "No road joins B and F."),
-    ("new 0", "Type new, or add a level"),
-    ("new hike trek", "Type new, or add a level"),
-  )
-
-  var session = valley_session()
-  expect session.type_line(line).starts_with(explanation)
-  expect session == valley_session()
-}
-
-test "a command that takes no words is a mistake with one, even when obeying it would cost" {
-  verb =
-    each("hint", "check", "reveal", "fetch", "fill", "map", "m", "help", "?", "rules", "q", "exit")
-  var session = valley_session()
-  for line in ["roll ab", "roll bc", valley_heights] { _ = session.type_line(line) }
-  before = copy session
-  expect session.type_line("{verb} ab") == "Type {verb} by itself."
-  expect session == before
-}
-
-test "the walk that's given as an example keeps to the roads of a hike" {
-  var session = Session(:hike, 12)
-  example = session.type_line("walk").cut_text("as in ").1 else panic("it gives an example")
-  expect session.type_line(example.trim_suffix(".")).contains("In all")
-}
-
-test "every example in the answer to a mistake can be typed on the map in hand" {
-  case = Case(each(Level.all), each(1..=6))
-  var examples = Set<Text>(), refused = List<Text>()
-  for verb in vocabulary + ["new"] {
-    for word in vocabulary {
-      _ = commands.parse("{verb} {word}", case, () => 77) catch mistake {
-        if mistake.message.cut_text("as in ").1 is some(rest) {
-          for example in rest.cut('.').0.split_text(" or ") { examples.add(example) }
-        }
-      }
-    }
-  }
-
-  for example in examples {
-    _ = commands.parse(example, case, () => 77) catch _ { refused.push(example) }
-  }
-
-  // There's one each for roll, accuse, pardon, walk, new, a height, a tilt, a range and a gap.
-  expect examples.size == 9 and refused == []
-}
-
-test "junction H with its height left off is a mistake, and doesn't cost a hint" {
-  var session = Session(:ramble, 12)
-  expect session.type_line(each("H", "H=")).starts_with("I don't know that command.")
-  expect session.game.hints_taken == 0
-}
-
-// The claim on `answer` takes the parser's word for what a mistake is. This doesn't.
-test "a line that begins with a name on the map costs nothing, however it goes on" {
-  fresh = Session(each(Level.all), 12)
-  map = fresh.game.case.map
-  names = List.filled_by(map.junction_count, junction => words.junction(junction))
-    + words.scenery_names[..map.scenery_count]
-  for name in names {
-    for rest in ["", " ", "=", ",", " ?", " -", " 4", " 4o", " o", " {words.road(map.roads[0])}"] {
-      var session = copy fresh
-      reply = session.type_line(name + rest)
-      game = session.game
-      costs = (game.hints_taken, game.wrong_answers, game.sheet.rolls.size)
-      expect (name + rest, costs) == (name + rest, (0, 0, 0))
-      expect reply != "(quit)" and game.status == :open and game.case == fresh.game.case
-    }
-  }
-}
-
-test "a command's other name does just what the command does" {
-  (other, line) =
-    each(("m", "map"), ("?", "help"), ("q", "quit"), ("exit", "quit"), ("w ab", "walk ab"))
-
-  var first = valley_session(), second = valley_session()
-  expect first.type_line(other) == second.type_line(line) and first == second
-}
-
-test "any bytes at all get an answer" (line: List<u8>) {
-  var session = valley_session()
-  _ = session.answer(line, () => 1)
 }
 
 test "heights and tilts are written several at a time, and rubbed out" {
@@ -239,8 +109,6 @@ test "a road is accused once, from either end, until it's pardoned" {
   _ = session.type_line("pardon ba")
   expect session.game.sheet.accused.map(road => words.road(road)) == ["BE"]
 }
-
-const valley_heights = "b 19 c 20 d 22 e 21 f 19"
 
 test "the right heights and roads solve the case, and close it" {
   var session = valley_session()
@@ -455,24 +323,6 @@ test "following the hints solves a case, whatever was done before" (
   }
 
   expect session.follow_hints().starts_with("Solved!")
-}
-
-const vocabulary: List<Text> = [
-  "roll", "walk", "accuse", "pardon", "fetch", "hint", "check", "reveal", "pines", "dunes", "a",
-  "b", "z", "ab", "bc", "be", "-", "?", "-4", "0", "99", "é", "", "to", "=", "walls", "=walls",
-  "+3", "fill",
-]
-
-test "any jumble of the game's words is obeyed, or else changes nothing" (
-  lines: List<(u8, u8, u8)>,
-) {
-  var session = valley_session()
-  for (first, second, third) in lines {
-    line = [first, second, third].map(pick => vocabulary[pick % vocabulary.size]).join(" ")
-    before = copy session
-    _ = session.type_line(line)
-    _ = commands.parse(line, before.game.case, () => 77) catch _ { expect session == before }
-  }
 }
 
 test "the hints finish trek 95 without a ball, whether or not any are left" {
@@ -855,25 +705,6 @@ test "commands after new are read against the new case, and keep to its level" {
   expect joined == apart and joined.game.case == Case(:trek, 27)
 }
 
-// If the commands before the mistake were tried, their answers could give something away for free.
-test "a mistake anywhere in a line costs nothing, and is all that's answered" {
-  (line, mistake, position) = each(
-    ("rol AB; hint", "rol AB", 1),
-    ("roll AB;; hint; roll AE", "roll AE", 3),
-    ("A 1 C 1 D 1 E 1 F 1; check; chekc", "chekc", 3),
-    ("reveal; B 50", "B 50", 2),
-    ("hint; quit; dance; dance", "dance", 3),
-    ("fetch; pines = walls 3", "pines = walls 3", 2),
-    ("dunes -4; new trek 95", "dunes -4", 1),
-  )
-
-  var session = Session(:stroll, 1)
-  usual = session.type_line(mistake)
-  expect session.type_line(line)
-    == "{usual} That's in command {position}, and nothing on the line was done."
-  expect session == Session(:stroll, 1)
-}
-
 const skipped = "The rest of the line was skipped."
 
 test "six things stop a line with their usual answers, and any commands that follow are skipped" {
@@ -1076,10 +907,6 @@ test "any line prints what the model does, and leaves the case as separate lines
 
 const unpicked_map =
   "The new map hasn't been picked yet. Give new a case number, or look at the new map first."
-
-fn in_command(position: Int) -> Text {
-  "That's in command {position}, and nothing on the line was done."
-}
 
 test "a command that needs the map is a mistake after a new with no number, whichever is picked" {
   (line, position) = each(

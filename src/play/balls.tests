@@ -43,3 +43,9 @@ test "a ball is truthfully told of and drawn, however its road looks and whichev
   // The roads looked to fall, to be level and to climb, and each of those truly did all three.
   expect kinds_of_road.size == 9
 }
+
+test "a fetch is refused while there's a ball in hand, and changes nothing" {
+  var player = valley_player()
+  expect player.type_line("fetch") == "You still have a ball in hand."
+  expect player == valley_player()
+}

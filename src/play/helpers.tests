@@ -22,6 +22,8 @@ pub fn valley_player() -> Player {
   }
 }
 
+pub const valley_heights = "b 19 c 20 d 22 e 21 f 19"
+
 pub fn Player.game(self) -> read Game { @session.game }
 
 // Types one line, and returns its answers as they're printed, with a blank line between them.
@@ -39,3 +41,15 @@ pub fn Player.type_line(edit self, line: Str, picked: Number = picked_number) ->
 pub fn Player.one_by_one(edit self, lines: [Str]) -> Text {
   lines.map(line => @printed(line)).join("\n\n")
 }
+
+// How the answer to a mistake among several commands says where it is.
+pub fn in_command(position: Int) -> Text {
+  "That's in command {position}, and nothing on the line was done."
+}
+
+// Words to jumble into lines, most of which are then mistakes.
+pub const vocabulary: List<Text> = [
+  "roll", "walk", "accuse", "pardon", "fetch", "hint", "check", "reveal", "pines", "dunes", "a",
+  "b", "z", "ab", "bc", "be", "-", "?", "-4", "0", "99", "é", "", "to", "=", "walls", "=walls",
+  "+3", "fill",
+]
