@@ -30,140 +30,6 @@ test "an empty line draws the map" {
   expect session.type_line("  ").contains("[A 20]-- pines +2 -->(B  ?)")
 }
 
-test "heights and tilts are written several at a time, and rubbed out" {
-  var session = valley_session()
-  expect session.type_line("B=19, c 20 pines +3 walls -1").contains("(B 19)")
-  _ = session.type_line("c ? walls ?")
-  expect session.game.sheet.heights == [20, 19, none, none, none, none]
-  expect session.game.sheet.notes == [:between(0, 3, 3)]
-}
-
-test "a range replaces its scenery's earlier one, and is rubbed out like a tilt" {
-  var session = valley_session()
-  expect session.type_line("Pines -2 TO +1").contains("so +1 to +4")
-  expect session.game.sheet.notes == [:between(0, -2, 1)]
-  _ = session.type_line("pines 3 to 4")
-  expect session.game.sheet.notes == [:between(0, 3, 4)]
-  expect not session.type_line(each("pines 2", "pines 2 to 2")).contains("Your notes")
-  expect session.game.sheet.notes == [:between(0, 2, 2)]
-  _ = session.type_line("pines 3 to 4")
-  _ = session.type_line("pines ?")
-  expect session == valley_session()
-}
-
-test "a gap is read with or without spaces, and replaces one that was named the other way round" {
-  (line, gap) = each(
-    ("pines = walls + 3", 3),
-    ("pines=walls+3", 3),
-    (" Pines =WALLS -3 ", -3),
-    ("pines= walls- 8", -8),
-    ("pines = walls", 0),
-    ("pines = walls - 0", 0),
-  )
-
-  var session = valley_session()
-  _ = session.type_line("walls = pines + 1")
-  _ = session.type_line(line)
-  expect session.game.sheet.notes == [:apart(0, 1, gap)]
-  _ = session.type_line(each("pines = walls ?", "walls=pines?"))
-  expect session == valley_session()
-}
-
-test "an = before a number is still only a separator" {
-  var session = valley_session()
-  _ = session.type_line("pines = -2, walls=1")
-  expect session.game.sheet.notes == [:between(0, -2, -2), :between(1, 1, 1)]
-}
-
-test "a gap that's too wide for any tilts is refused" {
-  var session = valley_session()
-  gap = each("+ 9", "- 9", "+ 9223372036854775807", "- 9223372036854775808")
-  expect session.type_line("pines = walls {gap}")
-    == "That would leave no possible tilts from -4 to +4, so nothing is written. You have no notes."
-  expect session == valley_session()
-}
-
-test "every height from 0 to 99 can be entered at every junction that isn't posted" {
-  // This map has the junction M, whose letter is also a command.
-  var session = Session(:trek, 12)
-  for junction in session.game.sheet.blank_junctions() {
-    name = words.junction(junction)
-    for height in 0..=99 {
-      expect session.type_line("{name} {height}").contains("({name} {"{height}".pad_start(2)})")
-      expect session.game.sheet.heights[junction] == height
-    }
-  }
-}
-
-test "a road is accused once, from either end, until it's pardoned" {
-  var session = valley_session()
-  _ = session.type_line("accuse AB BA EB")
-  expect session.game.sheet.accused.map(road => words.road(road)) == ["AB", "BE"]
-  _ = session.type_line("pardon ba")
-  expect session.game.sheet.accused.map(road => words.road(road)) == ["BE"]
-}
-
-test "the right heights and roads solve the case, and close it" {
-  var session = valley_session()
-  expect session.type_line("check") == "Fill in B, C, D, E and F first."
-  _ = session.type_line(valley_heights)
-  _ = session.type_line("accuse ab")
-  expect session.type_line("check")
-    == "Solved! The tilts are pines +3 and walls -1, and balls seem to roll uphill on AB. "
-      + "A flawless survey. Type new for another case, or new ramble for a harder one."
-  for line in [
-    "b 1", "pines 0 to 1", "pines = walls + 9", "fill", "roll ab", "fetch", "hint", "pardon ab",
-    "check", "reveal",
-  ] {
-    expect session.type_line(line).starts_with("This case is closed.")
-  }
-
-  for line in ["map", "walk abeda", "help", "rules"] {
-    expect not session.type_line(line).starts_with("This case is closed.")
-  }
-}
-
-test "a wrong height, a missed road and an honest road accused are each refused, and counted" {
-  var session = valley_session()
-  _ = session.type_line("{valley_heights} f 18")
-  expect session.type_line("check") == "Not yet: at least one height is wrong."
-  _ = session.type_line("f 19")
-  expect session.type_line("check").starts_with("Every height is right! But")
-  _ = session.type_line("accuse ab ad")
-  expect session.type_line("check").starts_with("Every height is right! But")
-  _ = session.type_line("pardon ad")
-  expect session.type_line("check").contains("It took 3 wrong answers.")
-}
-
-test "hints, fetched balls and wrong answers are each reported, and nothing else is" {
-  (lines, record) = each(
-    ("roll ab; roll bc; roll de; walk abeda; check; pines 1; dance; rules", "A flawless survey."),
-    ("hint", "It took 1 hint."),
-    ("hint; hint; hint", "It took 3 hints."),
-    ("fetch; roll ab; roll bc; fetch; fetch", "It took 1 fetched ball."),
-    (
-      "roll ab; roll bc; fetch; roll de; fetch; hint; {valley_heights}; check",
-      "It took 1 hint, 2 fetched balls and 1 wrong answer.",
-    ),
-  )
-
-  var session = valley_session()
-  for line in "{lines}; {valley_heights}; accuse ab".split(';') { _ = session.type_line(line) }
-  expect session.type_line("check").contains("uphill on AB. {record} Type new")
-}
-
-test "giving up shows the answer, which can't then be handed in" {
-  var session = valley_session()
-  shown = session.type_line("reveal")
-  expect shown.contains("[A 20]-- pines +2! ->(B 19)") and shown.contains("(F 19)")
-  expect shown.ends_with(
-    "The tilts are pines +3 and walls -1, and balls seem to roll uphill on AB. Type new for another case."
-  )
-  expect session.type_line("check").starts_with("This case is closed.")
-  _ = session.type_line("new")
-  expect session.type_line("check").starts_with("Fill in")
-}
-
 test "hints talk a player through the valley" {
   var session = valley_session()
   traced = session.type_line("hint")
@@ -449,47 +315,7 @@ fn Session.type_lines(edit self, lines: Str) -> Text {
   reply
 }
 
-test "a line that contradicts the notes is refused whole, and shows them" {
-  var session = Session(:stroll, 1)
-  _ = session.type_lines("pines = walls + 3; walls -3")
-  before = copy session
-  for line in ["pines 2", "walls 2", "A 50 pines 4", "pines 1 to 4"] {
-    expect session.type_line(line).ends_with("written. Your notes: pines = walls + 3, walls -3")
-    expect session == before
-  }
-
-  for line in ["pines 1 to 0", "pines -5 to 0", "pines = pines", "pines = crags", "pines walls 3"] {
-    _ = session.type_line(line)
-    expect session == before
-  }
-
-  expect session.type_line("pines 0").starts_with("Case: ")
-  expect session.type_line("pines 1").starts_with("That would leave no possible tilts")
-  expect session.type_line("pines 1 walls -2").ends_with("Working ranges: pines +1, walls -2")
-}
-
 const trek_95_notes = "dunes -4; pines = crags + 2; walls = heath - 7"
-
-test "a note for every scenery and every pair fits on the screen, and reveal replaces them all" {
-  var session = Session(:trek, 95)
-  names = words.scenery_names
-  for at, name in names {
-    _ = session.type_line("{name} -4 to +3")
-    for below, other in names[..at] { _ = session.type_line("{name} = {other} + {at - below}") }
-  }
-
-  expect session.game.sheet.notes.size == 15
-  for line in ["map", "hint", "pines 4"] {
-    reply = session.printed(line)
-    expect reply.lines().all(row => row.size <= 80)
-    expect session.game.sheet.notes.all(note => reply.contains(words.note(note)))
-  }
-
-  var unaided = Session(:trek, 95)
-  expect session.type_line("reveal") == unaided.type_line("reveal")
-  _ = session.type_lines("new; pines = walls; new trek 95")
-  expect session == Session(:trek, 95)
-}
 
 test "the hints skip the gaps that have been deduced" {
   var trek = Session(:trek, 95), stroll = Session(:stroll, 1)

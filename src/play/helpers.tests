@@ -38,7 +38,7 @@ pub fn Player.type_line(edit self, line: Str, picked: Number = picked_number) ->
 }
 
 // Types each of these on a line of its own, and returns all that's printed.
-pub fn Player.one_by_one(edit self, lines: [Str]) -> Text {
+pub fn Player.one_by_one(edit self, lines: [Text]) -> Text {
   lines.map(line => @printed(line)).join("\n\n")
 }
 
