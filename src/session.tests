@@ -1,6 +1,6 @@
 import ./fact_check
 import ./model
-import ./play/helpers { valley_heights }
+import ./play/helpers { stroll_1_heights, valley_heights }
 import ./samples { valley, valley_map }
 
 // Only this module can start a session on a case that was made by hand.
@@ -329,100 +329,6 @@ test "the hints ignore a gap that's wrong, or true but not yet known" {
   _ = session.type_line(words.tie(0, 1, tilts[0] - tilts[1] + each(0, 1)))
   expect session.game.sheet.notes.size == 1
   for _ in 0..9 { expect session.game.hint() == unaided.game.hint() }
-}
-
-const stroll_1_heights: List<Int?> = [69, 68, 69, 69, 70, 72]
-
-test "stroll 1 is solved with no paper" {
-  var session = Session(:stroll, 1)
-  shown = session.type_line("pines = walls + 3")
-  expect shown.ends_with("Working ranges: pines -1 to +4, walls -4 to +1")
-  expect shown.contains("|    so -5 to 0      |    so -3 to +2     |")
-  after_ball = session.type_lines("roll BC; map")
-  expect after_ball.contains("|    so -5 to 0      |    so -3 to +2     |")
-  expect after_ball.ends_with("Working ranges: pines -1 to +4, walls -4 to +1")
-
-  narrowed = session.type_line("walls -4 to -3")
-  expect narrowed.contains("ranges: pines -1 to 0,") and narrowed.contains("|    so -1 to 0      |")
-  expect session.type_lines("roll AB; walls -3")
-    .contains("so 0                 so +2                so +3")
-  expect session.type_line("fill") == session.type_line("map")
-  expect session.game.sheet.heights == stroll_1_heights
-  expect session.type_lines("accuse BC; check").contains("A flawless survey.")
-}
-
-test "a wrong note fills in wrong heights, which stay until the next fill" {
-  var session = Session(:stroll, 1)
-  expect session.type_lines("roll AB; pines=walls+3; walls -4; fill") == session.type_line("map")
-  _ = session.type_line("walls -3")
-  expect session.game.sheet.heights == [68, 68, 70, 69, 71, 74]
-  _ = session.type_line("fill")
-  expect session.game.sheet.heights == stroll_1_heights
-  expect session.type_line("walls ?")
-    .ends_with("Your notes:     pines = walls + 3 Working ranges: pines -1 to +4, walls -4 to +1")
-  bare = session.type_line("walls = pines ?")
-  expect not bare.contains("so ") and bare.ends_with("(F 72)")
-}
-
-// Expects fill to change nothing, and returns the reason that it gives.
-fn Session.refused_fill(edit self) -> Text {
-  before = copy self
-  reply = @type_line("fill")
-  expect self == before
-  reply.strip_prefix("Nothing is filled in. ") else panic("fill wasn't refused")
-}
-
-test "fill writes what it reaches, names the rest, and leaves all else alone" {
-  var session = Session(:stroll, 1)
-  expect session.refused_fill().starts_with("Your notes reach no junction but the posts.")
-  _ = session.type_lines("F 50; A 1; walls -3; accuse DE")
-  var expected = copy session.game.sheet
-  expect session.type_line("fill").ends_with("(F 50)  Your notes don't reach E and F.")
-  expected.heights = [69, 68, 69, 69, none, 50]
-  expect session.game.sheet == expected
-
-  _ = session.type_line("pines 0 walls 0")
-  expect session.refused_fill() == "By your notes, the loop B-C-F-E-B is out by 3 metres."
-}
-
-test "gaps chain on trek 95, until one tilt fills in every height" {
-  var session = Session(:trek, 95)
-  expect session.type_lines(trek_95_notes)
-    .words()
-    .list()
-    .join(" ")
-    .ends_with(
-      "Working ranges: pines -2 to +4, walls -4 to -3, crags -4 to +2, heath +3 to +4, dunes -4"
-    )
-  var expected = copy session.game.sheet.heights
-  expected[10] = 36
-  _ = session.type_line("fill")
-  expect session.game.sheet.heights == expected
-
-  expect session.type_line("crags = walls + 2").contains("Working ranges: pines 0 to +1,")
-  expect session.type_line("pines = walls + 3").starts_with("That would leave no possible tilts")
-  expect session.type_line("pines = walls + 4").starts_with("Case: ")
-  _ = session.type_lines("heath 4; fill")
-  heights = session.game.sheet.heights
-  expect not heights.has(none) and heights[0] == 36 and heights[12] == 32 and heights[15] == 35
-}
-
-test "fill names a walk between posts that's out, or a height that's too great" {
-  (number, line, reason) = each(
-    (95, "dunes -3", "By your notes, the walk between posts F-G is out by 1 metre."),
-    (9, "heath 4 walls 4", "By your notes, A would be 100, and heights are from 0 to 99."),
-  )
-
-  var session = Session(:trek, number)
-  _ = session.type_line(line)
-  expect session.refused_fill() == reason
-}
-
-test "a loop that's out doesn't stop fill, if it can't be reached" {
-  var session = Session(:trek, 95)
-  expect session.type_lines("pines 1 walls 0 heath 0; fill").contains("(D 37)")
-  _ = session.type_line("dunes -4")
-  expect session.refused_fill() == "By your notes, the loop I-J-N-M-I is out by 7 metres."
 }
 
 test "the shortcut notes just the tilts that aren't down to one value" {

@@ -24,6 +24,11 @@ pub fn valley_player() -> Player {
 
 pub const valley_heights = "b 19 c 20 d 22 e 21 f 19"
 
+pub const stroll_1_heights: List<Int?> = [69, 68, 69, 69, 70, 72]
+
+// What the simple walks of trek 95 show.
+pub const trek_95_notes: List<Text> = ["dunes -4", "pines = crags + 2", "walls = heath - 7"]
+
 pub fn Player.game(self) -> read Game { @session.game }
 
 // Types one line, and returns its answers as they're printed, with a blank line between them.
