@@ -1,6 +1,6 @@
 import ./fact_check
 import ./model
-import ./play/helpers { stroll_1_heights, valley_heights }
+import ./play/helpers { stroll_1_heights }
 import ./samples { valley, valley_map }
 
 // Only this module can start a session on a case that was made by hand.
@@ -30,47 +30,7 @@ test "an empty line draws the map" {
   expect session.type_line("  ").contains("[A 20]-- pines +2 -->(B  ?)")
 }
 
-test "hints talk a player through the valley" {
-  var session = valley_session()
-  traced = session.type_line("hint")
-  expect traced.contains("[A 20]== pines +2 ==>(B  ?)-- pines +4 -->(C  ?)")
-  expect traced.contains("Follow the loop A-B-E-D-A")
-  expect session.type_line("hint").ends_with(
-    "That means pines = walls + 4. With all that's known so far, pines is from 0 to +4 and walls is from -4 to 0."
-  )
-  expect session.type_line("hint")
-    .ends_with("Type roll AB to learn whether it's above, at or below +2.")
-  _ = session.type_line("roll ab")
-  expect session.type_line("hint").contains("So the tilt of the pines is more than +2.")
-  _ = session.type_line("roll bc")
-  expect session.type_line("hint")
-    .ends_with("is less than +4. With all that's known so far, pines = +3 and walls = -1.")
-  expect session.type_line("hint")
-    == "A is 20. The road from there to B truly rises +2 - pines, and pines = +3, which makes -1. So B is 19."
-      + " Shortcut: type pines +3 walls -1, then type fill."
-  _ = session.type_line(valley_heights)
-  expect session.type_line("hint")
-    == "AB looks +2, and truly rises -1. It's deceptive, so type accuse AB."
-}
-
 const fetch_warning = "You may have to fetch a ball before you're done."
-
-test "a hint warns of a fetch just when the balls in hand may not be enough" {
-  // The valley takes two balls, and one on BE or EF tells nothing.
-  (lines, is_warned) = each(
-    ("", false),
-    ("roll ab", false),
-    ("roll be", true),
-    ("roll be; roll ef", true),
-    ("roll be; roll ab", true),
-    ("roll be; roll ab; fetch", false),
-  )
-
-  var session = valley_session()
-  for line in lines.split(';') { _ = session.type_line(line) }
-  hints = List.filled_by(4, _ => session.type_line("hint"))
-  expect hints[3].contains("Type roll ") and hints[3].ends_with(fetch_warning) == is_warned
-}
 
 // Returns the answer to the final check.
 fn Session.follow_hints(edit self) -> Text {
@@ -122,57 +82,6 @@ fn Session.expect_working_shortcut(self, shortcut: Str) {
   }
 
   expect hasty.game.sheet.heights == @game.case.land.heights.map(height => some(height))
-}
-
-test "following the hints solves a case with the balls that were given" {
-  var session = Session(each(Level.all), each(1..=15))
-  verdict = session.follow_hints()
-  expect verdict.starts_with("Solved!") and not verdict.contains("fetched")
-}
-
-test "the hints of trek 1 and hike 38, which have no harder walk, are unchanged but for shortcuts" {
-  (level, number, checksum) = each((Level.trek, 1, 680_568_289), (Level.hike, 38, 839_502_749))
-  var session = Session(level, number), sum = 0
-  for byte in session.obey_hints().join("\n").bytes { sum = (sum * 131 + byte) % 1_000_000_007 }
-  expect sum == checksum
-}
-
-type Blunder =
-  | roll(road: u8)
-  | height(junction: u8, metres: u8)
-  | tilt(scenery: u8, metres: u8)
-  | range(scenery: u8, low: u8, high: u8)
-  | gap(upper: u8, lower: u8, metres: u8)
-  | accuse(road: u8)
-  | fill
-  | hint
-
-test "following the hints solves a case, whatever was done before" (
-  level: Level,
-  case: Number,
-  blunders: List<Blunder>,
-) {
-  set_time_limit(120s)
-  var session = Session(level, case)
-  map = session.game.case.map
-  for blunder in blunders {
-    _ = session.type_line(match blunder {
-      :roll(road) => "roll {words.road(map.roads[road % map.roads.size])}"
-      :height(junction, metres) => "{words.junction(junction % map.junction_count)} {metres}"
-      :tilt(scenery, metres) => "{words.scenery(scenery % map.scenery_count)} {Int(metres) % 9 - 4}"
-      :range(scenery, low, high) => {
-        ends = [low, high].map(end => Int(end) % 9 - 4).sorted()
-        "{words.scenery(scenery % map.scenery_count)} {ends[0]} to {ends[1]}"
-      }
-      :gap(upper, lower, metres) =>
-        words.tie(upper % map.scenery_count, lower % map.scenery_count, Int(metres) % 9 - 4)
-      :accuse(road) => "accuse {words.road(map.roads[road % map.roads.size])}"
-      :fill => "fill"
-      :hint => "hint"
-    })
-  }
-
-  expect session.follow_hints().starts_with("Solved!")
 }
 
 test "the hints finish trek 95 without a ball, whether or not any are left" {
@@ -290,73 +199,6 @@ test "a loop leaves four pairs of tilts on trek 11" {
     "fits only crags -4 with dunes -2, or crags -3 with dunes 0, or crags -2 with dunes +2, or "
       + "crags -1 with dunes +4."
   )
-}
-
-test "the hints ignore a range that's true but can't be known yet" {
-  var session = Session(:stroll, 1), unaided = Session(:stroll, 1)
-  _ = session.type_line("walls -4 to -3")
-  (hints, usual) = (session.hints(3), unaided.hints(3))
-  expect hints[0].contains("Follow the loop")
-  expect hints[0].cut_text("Follow ").1 == usual[0].cut_text("Follow ").1
-  expect hints[1..] == usual[1..] and hints[2].contains("Type roll BC ")
-}
-
-test "the hints don't read a ball whose range is already noted" {
-  (note, next) = each(("", "BC looks -2, and the ball"), ("walls -4 to -3", "Type roll AB "))
-  var session = Session(:stroll, 1)
-  for line in ["hint", "hint", "roll BC", note] { _ = session.type_line(line) }
-  expect session.type_line("hint").contains(next)
-}
-
-// Types each part between semicolons as a line of its own, and returns the answer to the last.
-fn Session.type_lines(edit self, lines: Str) -> Text {
-  var reply = ""
-  for line in lines.split(';') { reply = @type_line(line) }
-  reply
-}
-
-const trek_95_notes = "dunes -4; pines = crags + 2; walls = heath - 7"
-
-test "the hints skip the gaps that have been deduced" {
-  var trek = Session(:trek, 95), stroll = Session(:stroll, 1)
-  expect trek.type_lines("{trek_95_notes}; hint").contains("Follow the loop A-B-C-G-K-O-N-J-I-E-A,")
-  expect stroll.type_lines("pines = walls + 3; hint").contains("Type roll BC ")
-}
-
-test "the hints ignore a gap that's wrong, or true but not yet known" {
-  var session = Session(:trek, 27), unaided = Session(:trek, 27)
-  tilts = session.game.case.land.tilts
-  _ = session.type_line(words.tie(0, 1, tilts[0] - tilts[1] + each(0, 1)))
-  expect session.game.sheet.notes.size == 1
-  for _ in 0..9 { expect session.game.hint() == unaided.game.hint() }
-}
-
-test "the shortcut notes just the tilts that aren't down to one value" {
-  (notes, shortcut) = each(
-    ("", "pines 0 walls -3, then type fill."),
-    ("pines = walls + 3; walls -4 to -3", "pines 0 walls -3, then type fill."),
-    ("pines 0", "walls -3, then type fill."),
-    ("pines = walls + 3; walls -3", "fill."),
-  )
-
-  var session = Session(:stroll, 1)
-  _ = session.type_lines("roll BC; roll AB; hint; hint; hint; hint; {notes}")
-  expect session.type_line("hint").ends_with("So A is 69. Shortcut: type {shortcut}")
-}
-
-test "the hints mend notes that prop each other up, before they give a height" {
-  var session = Session(:stroll, 1)
-  _ = session.type_lines("pines = walls + 1; walls 2; pines 2 to 4")
-  var follower = copy session
-  corrections = follower.obey_hints().filter(hint => hint.starts_with("Your note is wrong"))
-  expect corrections.map(hint => copy hint.cut_text("\nType ").1 else panic("it gives a line"))
-    == ["pines ? to rub this one out.", "pines = walls ? to rub this one out.", "walls -3."]
-
-  _ = session.type_lines("hint; hint; hint; roll BC; hint; hint; roll AB; hint")
-  _ = session.type_lines("hint; pines ?; hint; pines = walls ?; hint; walls -3")
-  expect session.type_line("hint").ends_with("Shortcut: type pines 0, then type fill.")
-  _ = session.type_lines("pines 0; fill")
-  expect session.game.sheet.heights == stroll_1_heights
 }
 
 // Each true gap, and for each scenery the true tilt and the narrowest range that the map allows.

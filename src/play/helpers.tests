@@ -1,6 +1,7 @@
 // What the tests share in order to play the game by typing. Each other file in this folder plays
 // one subject.
 import ../cases { Level, Number }
+import ../fact_check
 import ../game { Game }
 import ../samples { valley, valley_map }
 import ../session { Session, session_on }
@@ -58,3 +59,61 @@ pub const vocabulary: List<Text> = [
   "b", "z", "ab", "bc", "be", "-", "?", "-4", "0", "99", "é", "", "to", "=", "walls", "=walls",
   "+3", "fill",
 ]
+
+pub const fetch_warning = "You may have to fetch a ball before you're done."
+
+pub fn Player.hints(edit self, count: Size) -> List<Text> {
+  List.filled_by(count, _ => @type_line("hint"))
+}
+
+// Returns the answer to the final check.
+pub fn Player.follow_hints(edit self) -> Text {
+  _ = @obey_hints()
+  @type_line("check")
+}
+
+// Does what the hints say, going only by their words, until they say to check. Returns them all,
+// less their shortcuts.
+pub fn Player.obey_hints(edit self) -> List<Text> {
+  var hints = List<Text>(), has_enough_balls = false
+  for _ in 0..100 {
+    hint = @printed("hint")
+    fact_check.expect_true(hint, @game().case)
+    (advice, shortcut) = hint.cut_text("\nShortcut: ")
+    hints.push(advice)
+    said = advice.replace(".", "").words().map(word => copy word)
+    match said {
+      [.., "Type", "check"] => return hints
+      [.., "type", verb, road] => _ = @type_line("{verb} {road}")
+      [.., "So", junction, "is", height] => {
+        @expect_working_shortcut(shortcut else panic("a height comes with a shortcut"))
+        _ = @type_line("{junction} {height}")
+      }
+      ["Your", "note", ..] => {
+        line = hint.cut_text("\nType ").1 else panic("a correction gives a line to type")
+        expect @type_line(line.trim_suffix(".").trim_suffix(" to rub this one out"))
+          .starts_with("Case: ")
+      }
+      else => if said.find("roll") is some(at) {
+        // Once a roll has been advised with no warning, no ball ever has to be fetched.
+        is_warned = hint.replace("\n", " ").ends_with(fetch_warning)
+        if has_enough_balls { expect not is_warned }
+        has_enough_balls = not is_warned
+        if is_warned and @game().balls_left() == 0 { _ = @type_line("fetch") }
+        expect @type_line("roll {said[at + 1]}").starts_with("The ball")
+      }
+    }
+  }
+
+  panic("the hints go round in circles")
+}
+
+// Tries it on a copy, as in "type pines +3 walls -1, then type fill."
+fn Player.expect_working_shortcut(self, shortcut: Str) {
+  var hasty = copy self
+  for line in shortcut.trim_prefix("type ").trim_suffix(".").split_text(", then type ") {
+    expect hasty.type_line(line).starts_with("Case: ")
+  }
+
+  expect hasty.game().sheet.heights == @game().case.land.heights.map(height => some(height))
+}
