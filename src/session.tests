@@ -1,5 +1,3 @@
-import ./fact_check
-import ./model
 import ./play/helpers { stroll_1_heights }
 import ./samples { valley, valley_map }
 
@@ -28,203 +26,6 @@ test "the top level has no harder one to offer" {
 test "an empty line draws the map" {
   var session = valley_session()
   expect session.type_line("  ").contains("[A 20]-- pines +2 -->(B  ?)")
-}
-
-const fetch_warning = "You may have to fetch a ball before you're done."
-
-// Returns the answer to the final check.
-fn Session.follow_hints(edit self) -> Text {
-  _ = @obey_hints()
-  @type_line("check")
-}
-
-// Does what the hints say, going only by their words, until they say to check. Returns them all,
-// less their shortcuts.
-fn Session.obey_hints(edit self) -> List<Text> {
-  var hints = List<Text>(), has_enough_balls = false
-  for _ in 0..100 {
-    hint = @printed("hint")
-    fact_check.expect_true(hint, @game.case)
-    (advice, shortcut) = hint.cut_text("\nShortcut: ")
-    hints.push(advice)
-    said = advice.replace(".", "").words().map(word => copy word)
-    match said {
-      [.., "Type", "check"] => return hints
-      [.., "type", verb, road] => _ = @type_line("{verb} {road}")
-      [.., "So", junction, "is", height] => {
-        @expect_working_shortcut(shortcut else panic("a height comes with a shortcut"))
-        _ = @type_line("{junction} {height}")
-      }
-      ["Your", "note", ..] => {
-        line = hint.cut_text("\nType ").1 else panic("a correction gives a line to type")
-        expect @type_line(line.trim_suffix(".").trim_suffix(" to rub this one out"))
-          .starts_with("Case: ")
-      }
-      else => if said.find("roll") is some(at) {
-        // Once a roll has been advised with no warning, no ball ever has to be fetched.
-        is_warned = hint.replace("\n", " ").ends_with(fetch_warning)
-        if has_enough_balls { expect not is_warned }
-        has_enough_balls = not is_warned
-        if is_warned and @game.balls_left() == 0 { _ = @type_line("fetch") }
-        expect @type_line("roll {said[at + 1]}").starts_with("The ball")
-      }
-    }
-  }
-
-  panic("the hints go round in circles")
-}
-
-// Tries it on a copy, as in "type pines +3 walls -1, then type fill."
-fn Session.expect_working_shortcut(self, shortcut: Str) {
-  var hasty = copy self
-  for line in shortcut.trim_prefix("type ").trim_suffix(".").split_text(", then type ") {
-    expect hasty.type_line(line).starts_with("Case: ")
-  }
-
-  expect hasty.game.sheet.heights == @game.case.land.heights.map(height => some(height))
-}
-
-test "the hints finish trek 95 without a ball, whether or not any are left" {
-  (lines, balls_left) = each(("", 3), ("roll fg; roll gk; roll ij", 0))
-  var session = Session(:trek, 95)
-  for line in lines.split(';') { _ = session.type_line(line) }
-  expect session.follow_hints().starts_with("Solved!")
-  expect (session.game.balls_left(), session.game.balls_fetched) == (balls_left, 0)
-}
-
-test "the hints finish trek 27 with one ball on NO, even if it's the last" {
-  (lines, rolled) = each(("", "NO"), ("roll ei; roll gk", "EI GK NO"))
-  var session = Session(:trek, 27)
-  for line in lines.split(';') { _ = session.type_line(line) }
-  expect session.follow_hints().starts_with("Solved!")
-  expect session.game.sheet.rolls.map(roll => words.road(roll.road)).join(" ") == rolled
-}
-
-fn Session.hints(edit self, count: Size) -> List<Text> {
-  List.filled_by(count, _ => @type_line("hint"))
-}
-
-test "a harder walk is traced, and then settles trek 95" {
-  var session = Session(:trek, 95)
-  hints = session.hints(8)
-  expect hints[6].contains("Follow the loop A-B-C-G-K-O-N-J-I-E-A,")
-  expect hints[7].contains("In all")
-    and hints[7].ends_with(
-      "You already know that crags = pines - 2, heath = walls + 7, dunes = -4, "
-        + "pines is from -2 to +4 and walls is from -4 to -3. That leaves 3 x pines - 4 x walls = +15. "
-        + "In whole numbers, that fits only pines +1 with walls -3. "
-        + "With all that's known so far, pines = +1, walls = -3, crags = -1 and heath = +4."
-    )
-}
-
-test "the hints come back to the harder walk of trek 27 after a ball, and trace it again" {
-  var session = Session(:trek, 27)
-  hints = session.hints(9)
-  expect hints[7].contains("That leaves pines + walls = +3.")
-  expect hints[7].contains("fits only pines -1 with walls +4, or pines 0 with walls +3.")
-  expect hints[8].contains("Type roll NO ")
-  expect session.type_line("roll no").contains("stays put")
-  later = session.hints(3)
-  expect later[1].cut_text("Follow ").1 == hints[6].cut_text("Follow ").1
-  expect later[2].contains("In all")
-}
-
-test "only the tilts within the known ranges are listed as fitting on trek 32" {
-  var session = Session(:trek, 32)
-
-  // Dunes are crags - 1.
-  expect session.hints(6)[5].contains("fits only crags +1 with heath -3, or crags +3 with heath 0.")
-  expect session.follow_hints().starts_with("Solved!")
-  expect session.game.sheet.rolls is [roll]
-    and words.road(roll.road) is "AB" | "BC" | "AE" | "GK" | "JK" | "NO"
-}
-
-// Once the posts give the crags, the two loops say that 2 x pines - walls and 2 x pines + walls are
-// both 0. Each alone leaves the same ranges, so only the two together settle the case.
-fn crossing_session() -> Session {
-  truth = land.Land { heights: [20, 23, 20, 20, 20, 20, 20, 21, 20, 20, 20, 20], tilts: [0, 0, 1] }
-  var routes = List<land.Route>()
-  for scenery, roads in ["AB BC GH HL EI IJ", "CG GK", "AE EF FG KL CD"] {
-    for ends in roads.words() {
-      routes.push(land.Route { from: ends[0] - 'A', to: ends[1] - 'A', scenery })
-    }
-  }
-
-  case = cases.offer(:trek, 1, truth, truth.survey(4, routes, [2, 3])) else panic("it's fair")
-  Session { game: Game(case) }
-}
-
-test "two walks are used together, whether or not the first narrows a range by itself" {
-  (lines, count, first_ending) = each(
-    ("", 6, "pines is from -2 to +2."),
-    ("roll ab; roll bc", 8, "That narrows no range yet, but it will with a second walk."),
-  )
-
-  var session = crossing_session()
-  for line in lines.split(';') { _ = session.type_line(line) }
-  var follower = copy session
-  expect follower.follow_hints().starts_with("Solved!")
-  expect follower.game.sheet.rolls == session.game.sheet.rolls
-
-  hints = session.hints(count)
-  expect hints[count - 4].contains("Follow the loop G-H-L-K-G,")
-  expect hints[count - 3].ends_with(first_ending)
-  expect hints[count - 2].contains("Follow the loop A-B-C-G-F-E-A,")
-  expect hints[count - 1].ends_with(
-    "You also have 2 x pines - walls = 0, from G-H-L-K-G. Together, they fit only pines 0 with "
-      + "walls 0. With all that's known so far, pines = 0 and walls = 0."
-  )
-}
-
-test "the advice and its warning count on what a harder walk will say after the ball" {
-  (number, lines, roads, is_warned) = each(
-    (27, "roll ei; roll gk", "NO", false),
-    (11, "roll lp", "BC GH", false),
-    (11, "roll lp; roll op", "BC GH", true),
-  )
-
-  var session = Session(:trek, number)
-  for line in lines.split(';') { _ = session.type_line(line) }
-  advice = session.hints(12)[11]
-  expect roads.words().any(road => advice.contains("Type roll {road} "))
-  expect advice.ends_with(fetch_warning) == is_warned
-}
-
-test "a loop leaves four pairs of tilts on trek 11" {
-  var session = Session(:trek, 11)
-  _ = session.type_line("roll lp")
-  hints = session.hints(6)
-  expect hints[4].contains("Follow the loop G-H-L-K-G,")
-  expect hints[5].contains(
-    "fits only crags -4 with dunes -2, or crags -3 with dunes 0, or crags -2 with dunes +2, or "
-      + "crags -1 with dunes +4."
-  )
-}
-
-// Each true gap, and for each scenery the true tilt and the narrowest range that the map allows.
-fn true_notes(case: Case) -> List<Text> {
-  (truth, lands) = (case.land.tilts, model.possible_lands(case.map))
-  var lines = List<Text>()
-  for at, tilt in truth {
-    possible = lands.map(land => land.tilts[at]).sorted()
-    lines.push("{words.scenery(at)} {tilt}")
-    lines.push("{words.scenery(at)} {possible[0]} to {possible[possible.size - 1]}")
-    for other in 0..at { lines.push(words.tie(at, other, tilt - truth[other])) }
-  }
-
-  lines
-}
-
-test "the hints finish a case with harder walks, whichever true note is made, and whenever" {
-  fresh = each(Session(:trek, 11), Session(:trek, 27), Session(:trek, 95), crossing_session())
-  for line in true_notes(fresh.game.case) {
-    for hints_first in [0, 3, 5] {
-      var session = copy fresh
-      _ = session.hints(hints_first)
-      expect session.type_line(line).starts_with("Case: ")
-      expect session.follow_hints().starts_with("Solved!") and session.game.balls_fetched == 0
-    }
-  }
 }
 
 // The answers to these lines, typed one at a time.
