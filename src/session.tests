@@ -1,148 +1,130 @@
-import ./play/helpers { stroll_1_heights }
-import ./samples { valley, valley_map }
+// Running a line: the order of its commands, where it stops, and which of them draw the map. What
+// each command does is tested in play/.
+import ./play/helpers { Player, picked_number, stroll_1_heights, valley_player }
 
 // Only this module can start a session on a case that was made by hand.
 pub fn session_on(case: Case) -> Session { Session { game: Game(case) } }
 
-fn valley_session() -> Session {
-  Session { game: Game(cases.offer(:stroll, 1, valley(), valley_map()) else panic("it's fair")) }
-}
-
-// The answer to a line, with a blank line between its parts. A new with no number gets `picked`.
-fn Session.printed(edit self, line: Str, picked: Number = 77) -> Text {
-  reply = @answer(line, () => picked)
-  (reply.answers + if reply.quits { [copy "(quit)"] } else { [] }).join("\n\n")
-}
-
-// The same, with its wrapped lines joined again.
-fn Session.type_line(edit self, line: Str, picked: Number = 77) -> Text {
-  @printed(line, picked).replace("\n", " ")
-}
+const skipped = "The rest of the line was skipped."
 
 test "the top level has no harder one to offer" {
   expect invitation(:trek) == "Type new for another case."
 }
 
 test "an empty line draws the map" {
-  var session = valley_session()
-  expect session.type_line("  ").contains("[A 20]-- pines +2 -->(B  ?)")
-}
-
-// The answers to these lines, typed one at a time.
-fn Session.printed_apart(edit self, lines: [Str]) -> Text {
-  lines.map(line => @printed(line)).join("\n\n")
+  var player = valley_player()
+  expect player.type_line("  ").contains("[A 20]-- pines +2 -->(B  ?)")
 }
 
 test "the commands of a line are answered in order, as they are on separate lines" {
-  var joined = Session(:stroll, 1), apart = Session(:stroll, 1)
+  var joined = Player(:stroll, 1), apart = Player(:stroll, 1)
   shown = joined.printed("pines = walls + 3; roll BC; walls -4 to -3; roll AB")
-  expect shown == apart.printed_apart(["pines = walls + 3", "roll BC", "walls -4 to -3", "roll AB"])
+  expect shown == apart.one_by_one(["pines = walls + 3", "roll BC", "walls -4 to -3", "roll AB"])
   expect shown.contains("pines -1 to +4, walls -4 to +1\n\nThe ball rolls from C down to B.")
   expect shown.contains("pines -1 to 0, walls -4 to -3\n\nThe ball rolls from A down to B.")
   expect joined == apart
 }
 
 test "spaces and empty commands are ignored, and a line with no commands draws the map once" {
-  var joined = Session(:stroll, 1), apart = Session(:stroll, 1)
+  var joined = Player(:stroll, 1), apart = Player(:stroll, 1)
   expect joined.printed(each(" ; ;", ";", "\t;,;=")) == apart.printed("map")
-  expect joined.printed("hint;hint ;; hint;") == apart.printed_apart(["hint", "hint", "hint"])
+  expect joined.printed("hint;hint ;; hint;") == apart.one_by_one(["hint", "hint", "hint"])
   expect joined.printed("; dance;") == apart.printed("dance")
   expect joined.type_line("pines 0 walls -3; fill; accuse BC; check").contains("It took 3 hints.")
 }
 
 test "quit ends the program part way through a line" {
-  var joined = Session(:stroll, 1), apart = Session(:stroll, 1)
+  var joined = Player(:stroll, 1), apart = Player(:stroll, 1)
   expect joined.printed("new stroll 1; roll AB; quit; roll BC")
-    == apart.printed_apart(["new stroll 1", "roll AB", "quit"])
+    == apart.one_by_one(["new stroll 1", "roll AB", "quit"])
   expect joined == apart
 }
 
-const skipped = "The rest of the line was skipped."
-
 test "six things stop a line with their usual answers, and any commands that follow are skipped" {
-  (earlier, stopper, answer) = each(
-    ("roll AB; roll BC", "roll CF", "You have no balls left."),
-    ("roll AB", "fetch", "You still have a ball in hand."),
-    ("pines = walls + 3", "walls 4", "That would leave no possible tilts"),
-    ("pines 0 walls 0", "fill", "Nothing is filled in."),
-    ("hint", "check", "Fill in A, C, D, E and F first."),
-    ("A 1 C 1 D 1 E 1 F 1", "check", "Not yet: at least one height is wrong."),
-    ("A 69 C 69 D 69 E 70 F 72", "check", "Every height is right! But"),
-    ("reveal", "A 1", "This case is closed."),
+  (earlier, stopper, answer): (List<Text>, Str, Str) = each(
+    (["roll AB", "roll BC"], "roll CF", "You have no balls left."),
+    (["roll AB"], "fetch", "You still have a ball in hand."),
+    (["pines = walls + 3"], "walls 4", "That would leave no possible tilts"),
+    (["pines 0 walls 0"], "fill", "Nothing is filled in."),
+    (["hint"], "check", "Fill in A, C, D, E and F first."),
+    (["A 1 C 1 D 1 E 1 F 1"], "check", "Not yet: at least one height is wrong."),
+    (["A 69 C 69 D 69 E 70 F 72"], "check", "Every height is right! But"),
+    (["reveal"], "A 1", "This case is closed."),
   )
   (rest, is_told) = each(("", false), ("; ;", false), ("; quit", true), ("; new; hint", true))
 
-  var joined = Session(:stroll, 1), apart = Session(:stroll, 1)
-  before = apart.printed_apart(earlier.split(';').list())
+  var joined = Player(:stroll, 1), apart = Player(:stroll, 1)
+  before = apart.one_by_one(earlier)
   usual = apart.printed(stopper)
   ending = if is_told { "\n\n{skipped}" } else { "" }
   expect usual.starts_with(answer)
-  expect joined.printed("{earlier}; {stopper}{rest}") == "{before}\n\n{usual}{ending}"
+  expect joined.printed("{earlier.join("; ")}; {stopper}{rest}") == "{before}\n\n{usual}{ending}"
   expect joined == apart
 }
 
 test "a line stops when the balls run out, and the hint that it skips isn't counted" {
-  var session = Session(:stroll, 1)
-  shown = session.type_line("roll AB; roll BC; roll CF; hint")
+  var player = Player(:stroll, 1)
+  shown = player.type_line("roll AB; roll BC; roll CF; hint")
   expect shown.count("The ball rolls") == 2
   expect shown.ends_with("You have no balls left. If you need another, type fetch.  {skipped}")
-  expect session.type_line("fetch; roll CF").contains("The ball rolls from F down to C.")
-  expect session.type_line("pines 0 walls -3; fill; accuse BC; check")
+  expect player.type_line("fetch; roll CF").contains("The ball rolls from F down to C.")
+  expect player.type_line("pines 0 walls -3; fill; accuse BC; check")
     .contains("It took 1 fetched ball.")
 }
 
 test "a closed case stops a line only at play" {
-  var joined = Session(:stroll, 1), apart = Session(:stroll, 1)
+  var joined = Player(:stroll, 1), apart = Player(:stroll, 1)
   expect joined.printed("reveal; walk BCFEB; hint; map")
-    == apart.printed_apart(["reveal", "walk BCFEB"])
+    == apart.one_by_one(["reveal", "walk BCFEB"])
       + "\n\nThis case is closed. Type new for another.\n\n{skipped}"
-  expect joined.printed("new stroll 1; roll AB; quit; roll BC")
-    == apart.printed_apart(["new stroll 1", "roll AB", "quit"])
+  expect joined.printed("map; help; rules; new stroll 1; roll AB")
+    == apart.one_by_one(["map", "help", "rules", "new stroll 1", "roll AB"])
 }
 
 test "stroll 1 is solved in two lines, and the second draws one map" {
-  var session = Session(:stroll, 1)
-  _ = session.printed("pines = walls + 3; roll BC; walls -4 to -3; roll AB")
-  shown = session.printed("walls -3; fill; accuse BC; check")
-  expect shown.starts_with("{session.printed("map")}\n\nSolved!")
+  var player = Player(:stroll, 1)
+  _ = player.printed("pines = walls + 3; roll BC; walls -4 to -3; roll AB")
+  shown = player.printed("walls -3; fill; accuse BC; check")
+  expect shown.starts_with("{player.printed("map")}\n\nSolved!")
   expect shown.contains("walls -2!") and shown.replace("\n", " ").contains("A flawless survey.")
-  expect session.game.sheet.heights == stroll_1_heights
+  expect player.game().sheet.heights == stroll_1_heights
 }
 
 test "notes are judged after each command, and the last that's accepted draws the map" {
-  var session = Session(:stroll, 1)
-  shown = session.type_line("pines = walls + 3; walls -3; pines 1; walls -2")
-  map = session.type_line("map")
+  var player = Player(:stroll, 1)
+  shown = player.type_line("pines = walls + 3; walls -3; pines 1; walls -2")
+  map = player.type_line("map")
   expect map.ends_with("Working ranges: pines 0, walls -3")
   expect shown
     == "{map}  That would leave no possible tilts from -4 to +4, so nothing is written. "
       + "Your notes: pines = walls + 3, walls -3  {skipped}"
-  expect session.type_line("pines 1 walls -2").ends_with("Working ranges: pines +1, walls -2")
+  expect player.type_line("pines 1 walls -2").ends_with("Working ranges: pines +1, walls -2")
 }
 
 test "fill has its say, whether or not it's the one to draw the map" {
-  var session = Session(:stroll, 1)
-  refused = session.type_line("pines 0 walls 0; fill")
+  var player = Player(:stroll, 1)
+  refused = player.type_line("pines 0 walls 0; fill")
   expect refused
-    == session.type_line("map")
+    == player.type_line("map")
       + "  Nothing is filled in. By your notes, the loop B-C-F-E-B is out by 3 metres."
-  expect session.game.sheet.notes.size == 2 and session.game.sheet.blank_junctions().size == 5
+  expect player.game().sheet.notes.size == 2 and player.game().sheet.blank_junctions().size == 5
 
   unreached = "Your notes don't reach E and F."
-  filled = session.printed("pines ?; walls -3; fill; F 50")
-  map = session.printed("map")
+  filled = player.printed("pines ?; walls -3; fill; F 50")
+  map = player.printed("map")
   expect filled == "{unreached}\n\n{map}"
-  expect session.game.sheet.heights == [69, 68, 69, 69, none, 50]
-  expect session.printed("fill; ; fill") == "{unreached}\n\n{map}\n\n{unreached}"
+  expect player.game().sheet.heights == [69, 68, 69, 69, none, 50]
+  expect player.printed("fill; ; fill") == "{unreached}\n\n{map}\n\n{unreached}"
 }
 
 test "a line goes on to the next case only once check has solved this one" {
-  var session = Session(:stroll, 1)
-  expect session.type_line("pines 0 walls -3; fill; check; new ramble 1")
+  var player = Player(:stroll, 1)
+  expect player.type_line("pines 0 walls -3; fill; check; new ramble 1")
     .ends_with("you haven't accused exactly the deceptive roads.  {skipped}")
-  expect session.game.case == Case(:stroll, 1)
+  expect player.game().case == Case(:stroll, 1)
 
-  reply = session.answer("accuse BC; check; new trek 95; dunes -4; fill", () => 77)
+  reply =
+    player.session.answer("accuse BC; check; new trek 95; dunes -4; fill", () => picked_number)
   [stroll, verdict, blank, filled, unreached] = reply.answers else panic("there are five answers")
   expect stroll.starts_with("Case: stroll 1 ")
   expect verdict.replace("\n", " ").contains("It took 1 wrong answer.")
@@ -161,8 +143,8 @@ test "map, new and reveal always draw, and any other command keeps the map befor
     ("A 1; A 2; walk AB; A 3; A 4; quit", 2),
   )
 
-  var session = Session(:stroll, 1)
-  expect session.printed(line).count("Case: ") == maps
+  var player = Player(:stroll, 1)
+  expect player.printed(line).count("Case: ") == maps
 }
 
 // Each of these can be typed on stroll 1, which is also the case that the new among them starts.
@@ -209,7 +191,7 @@ const stopping_answers: List<Text> = [
 ]
 
 // A slow model of a line. It types the commands apart, and goes only by what's typed and printed.
-fn Session.modelled_line(edit self, parts: [Text]) -> Text {
+fn Player.modelled_line(edit self, parts: [Text]) -> Text {
   typed = parts.filter(part => not part.is_blank())
   if typed.is_empty() { return @printed("") }
 
@@ -243,7 +225,7 @@ test "any line prints what the model does, and leaves the case as separate lines
   lines: List<List<u8>>,
 ) {
   set_time_limit(120s)
-  var joined = Session(:stroll, 1), apart = Session(:stroll, 1)
+  var joined = Player(:stroll, 1), apart = Player(:stroll, 1)
   for picks in lines {
     parts = picks.map(pick => moves[pick % moves.size])
     line = parts.join(";")
