@@ -129,9 +129,23 @@ test "a command's other name does just what the command does" {
   expect first.type_line(other) == second.type_line(line) and first == second
 }
 
+test "bytes that aren't text are a mistake like any other" {
+  (before, whereabouts) = each(
+    ("", copy ""),
+    ("roll AB; ", " {in_command(2)}"),
+    ("new 2; ", " {in_command(2)} That command was for stroll 2."),
+  )
+
+  var player = Player(:stroll, 1)
+  expect player.type_line(before.bytes + [0xFF])
+    == "That line isn't text that I can read.{whereabouts}"
+  expect player.type_line("map").starts_with("Case: stroll 1    Balls left: 2 ")
+  expect player == Player(:stroll, 1)
+}
+
 test "any bytes at all get an answer" (line: List<u8>) {
   var player = valley_player()
-  _ = player.session.answer(line, () => picked_number)
+  _ = player.printed(line)
 }
 
 test "any jumble of the game's words is obeyed, or else changes nothing" (

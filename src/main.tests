@@ -38,6 +38,31 @@ test "a line prints what its commands would on separate lines, up to quit" with 
   })
 }
 
+test "the short options name a case too" with scenarios {
+  with_game(() => {
+    result = run_command("-l hike -c 12")
+    expect result.stdout.contains("Case: hike 12 ")
+    expect result == run_command("--level hike --case 12")
+  })
+}
+
+test "lines that end in CR LF get the same answers as those that end in LF" with scenarios {
+  with_game(() => {
+    lines = "pines = walls + 3\nroll BC; hint\n\ndance\nA 69\nquit\nroll AB\n"
+    usual = run_command("--case 1", input: lines)
+    expect usual.stdout.contains("(A 69)")
+    expect run_command("--case 1", input: lines.replace("\n", "\r\n")) == usual
+  })
+}
+
+test "a last line with no newline is answered" with scenarios {
+  with_game(() => {
+    result = run_command("--case 1", input: "roll AB")
+    expect result.stdout.ends_with("\n\nThe ball rolls from A down to B. Balls left: 1.\n\n")
+    expect result.exit_code == 0
+  })
+}
+
 test "a wrong option is refused" with scenarios {
   with_game(() => {
     expect run_command("--level sprint").exit_code == 2

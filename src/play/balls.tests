@@ -49,3 +49,16 @@ test "a fetch is refused while there's a ball in hand, and changes nothing" {
   expect player.type_line("fetch") == "You still have a ball in hand."
   expect player == valley_player()
 }
+
+test "a road is rolled again for free with no ball left, and reveal still shows the balls" {
+  var player = Player(:stroll, 1)
+  rolled = player.printed("roll AB; roll BC; roll AB")
+  expect rolled.count("The ball rolls") == 3
+  expect rolled.ends_with("\n\nThe ball rolls from A down to B. Balls left: 0.")
+  expect player.printed("reveal").lines()[..4] == [
+    "Case: stroll 1    Balls left: 0    Each tilt is from -4 to +4",
+    "",
+    "            ball to B            ball to B",
+    "   (A 69)-- walls -4 -->[B 68]-- walls -2! ->(C 69)",
+  ]
+}

@@ -33,13 +33,13 @@ pub const trek_95_notes: List<Text> = ["dunes -4", "pines = crags + 2", "walls =
 pub fn Player.game(self) -> read Game { @session.game }
 
 // Types one line, and returns its answers as they're printed, with a blank line between them.
-pub fn Player.printed(edit self, line: Str, picked: Number = picked_number) -> Text {
+pub fn Player.printed(edit self, line: [u8], picked: Number = picked_number) -> Text {
   reply = @session.answer(line, () => picked)
   (reply.answers + if reply.quits { [copy "(quit)"] } else { [] }).join("\n\n")
 }
 
 // The same, with a space for each line break, so that it doesn't matter where a sentence wraps.
-pub fn Player.type_line(edit self, line: Str, picked: Number = picked_number) -> Text {
+pub fn Player.type_line(edit self, line: [u8], picked: Number = picked_number) -> Text {
   @printed(line, picked).replace("\n", " ")
 }
 

@@ -45,6 +45,16 @@ test "a hint warns of a fetch just when the balls in hand may not be enough" {
   expect hints[3].contains("Type roll ") and hints[3].ends_with(fetch_warning) == is_warned
 }
 
+test "a hint that isn't followed is given again, and counted each time" {
+  var player = Player(:stroll, 1)
+  _ = player.type_line("pines = walls + 3")
+  hints = player.printed("hint; hint; hint").split_text("\n\n").list()
+  expect hints == [hints[0], hints[0], hints[0]]
+  expect hints[0].replace("\n", " ").contains("Type roll BC ")
+  solved = player.type_line("pines 0 walls -3; fill; accuse BC; check")
+  expect solved.contains("Solved!") and solved.contains("It took 3 hints.")
+}
+
 test "following the hints solves a case with the balls that were given" {
   var player = Player(each(Level.all), each(1..=15))
   verdict = player.follow_hints()

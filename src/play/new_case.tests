@@ -11,6 +11,14 @@ test "new keeps the level and picks a number, unless it's told them" {
   expect player.type_line("new 3").starts_with("Case: ramble 3 ")
 }
 
+test "new takes its level and its number in either order, but not two numbers" {
+  var player = Player(:stroll, 1)
+  expect player.type_line("new 3 4").starts_with("Type new, or add a level and a case number")
+  expect player == Player(:stroll, 1)
+  expect player.type_line("new 12 hike").starts_with("Case: hike 12 ")
+  expect player == Player(:hike, 12)
+}
+
 test "a new case starts with a clean record" {
   var player = valley_player()
   _ = player.one_by_one(["hint", "roll ab", "roll bc", "fetch", valley_heights, "check", "new 3"])
@@ -46,6 +54,13 @@ test "a command that needs the map is a mistake after a new with no number, whic
   expect player.type_line(line, picked: each(8, 95)) == "{unpicked_map} {in_command(position)}"
   expect player == Player(:stroll, 1)
   expect player.type_line("map").starts_with("Case: stroll 1    Balls left: 2 ")
+}
+
+test "after a new with no number, a letter alone is unknown, and a scenery alone needs the map" {
+  var player = Player(:stroll, 1)
+  expect player.type_line("new; A")
+    == "I don't know that command. Type help for the list. {in_command(2)}"
+  expect player.type_line("new; pines") == "{unpicked_map} {in_command(2)}"
 }
 
 test "a line that's refused for a map that isn't picked costs nothing" {

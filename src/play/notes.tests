@@ -86,3 +86,10 @@ test "a note for every scenery and every pair fits on the screen, and reveal rep
   _ = player.one_by_one(["new", "pines = walls", "new trek 95"])
   expect player == Player(:trek, 95)
 }
+
+test "rubbing out what isn't there draws the map once, and changes nothing" {
+  var player = Player(:stroll, 1)
+  fresh_map = player.printed("map")
+  expect player.printed("pardon AB; pines ?; pines = walls ?; A ?") == fresh_map
+  expect player == Player(:stroll, 1)
+}

@@ -16,3 +16,10 @@ test "the long sum on trek 119 goes on to a second line" {
     "                             + dunes",
   ]
 }
+
+test "a walk that goes twice round a loop counts each road twice" {
+  var player = Player(:stroll, 1)
+  reply = player.printed("walk BCFEBCFEB")
+  expect reply.lines().count(line => line.contains(" to ")) == 8
+  expect reply.ends_with("\nA round trip truly rises 0, so 2 x pines - 2 x walls = +6.")
+}
