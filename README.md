@@ -157,4 +157,4 @@ the proofs rule out a crash or a hang.
 | notes, filling | What follows from the player's notes alone: working ranges, and heights |
 | sheet, game, tutor | What the player has seen and written, a case in play, and the choice of hint |
 | commands, session, main | Lines in, and lines out |
-| drawing, ledger, hint_text, manual, words | What's printed |
+| drawing, ledger, game_text, hint_text, manual, words | What's printed |

@@ -1,4 +1,4 @@
-// One case in play. It uses no ports, and leaves the wording of its answers to the session.
+// One case in play. It uses no ports, and leaves the wording of its answers to game_text.stet.
 import ./cases { Case }
 import ./fairness { could_be, is_foregone, is_sure, is_sure_from }
 import ./filling { Snag, reached_heights }

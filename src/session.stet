@@ -1,12 +1,9 @@
-// Answers each line that the player types.
+// Runs each line that the player types. Other modules word the answers.
 import ./cases { Case, Level, Number }
 import ./commands { Command }
-import ./drawing
-import ./equations { Finding }
-import ./filling { Snag }
 import ./game { Game, Refusal }
+import ./game_text { overview }
 import ./hint_text
-import ./land { Road, max_height, max_tilt }
 import ./ledger
 import ./manual
 import ./words { paragraph }
@@ -27,7 +24,7 @@ pub fn Session.new(level: Level, number: Number) -> Session {
   Session { game: Game(Case(level, number)) }
 }
 
-pub fn Session.greeting(self) -> Text { "{manual.welcome}\n\n{@overview()}" }
+pub fn Session.greeting(self) -> Text { "{manual.welcome}\n\n{overview(@game)}" }
 
 // `fresh_number` picks the case to start if the player asks for a new one and doesn't say which.
 pub fn Session.answer(edit self, line: [u8], fresh_number: fn() -> Number) -> Reply {
@@ -82,7 +79,10 @@ fn Session.obey_all(edit self, listed: [Command]) -> Reply {
     invariant Session.obey.calls.size == at and not is_stopped()
     invariant identical(self, one_at_a_time(old self, listed[..at]))
 
-    outcome = @obey(command) catch refusal { :stop(explain(refusal, @game.sheet.notes)) }
+    outcome = @obey(command) catch refusal {
+      :stop(game_text.explain_refusal(refusal, @game.sheet.notes))
+    }
+
     match outcome {
       :say(text) => {
         answers.push(text)
@@ -91,12 +91,12 @@ fn Session.obey_all(edit self, listed: [Command]) -> Reply {
       :redraw(remark) => {
         if last_map is some(outdated) { _ = answers.remove(outdated) }
         last_map = answers.size
-        answers.push(@overview())
+        answers.push(overview(@game))
         if remark is some(text) { answers.push(text) }
       }
       :stop(text) => {
         answers.push(text)
-        if at + 1 < listed.size { answers.push("The rest of the line was skipped.") }
+        if at + 1 < listed.size { answers.push(game_text.skipped) }
         break
       }
       :quit => return Reply { answers, quits: true }
@@ -140,129 +140,49 @@ fn Session.obey(edit self, command: Command) -> Outcome {
 
   if @game.status is not :open and needs_open_case(command) { fail Refusal.case_closed }
 
-  :say(match command {
-    :quit => return :quit
-    :map => @overview()
-    :help => copy manual.help
-    :rules => copy manual.rules
-    :roll(road) => @roll(road)
+  match command {
+    :quit => :quit
+    :map => :say(overview(@game))
+    :help => :say(manual.help)
+    :rules => :say(manual.rules)
+    :walk(stops) => :say(ledger.describe(@game.sheet.map, stops))
+    :roll(road) => {
+      roll = @game.roll(road)  // allow(slow-guard): a map has few roads
+      :say(game_text.describe_roll(roll, @game.balls_left()))
+    }
     :fetch => {
       @game.fetch_ball()
-      copy "You trudge down the hill and fetch a ball. It goes on your record."
+      :say(game_text.fetched)
     }
     :write(entries) => {
       @game.write(entries)
-      return :redraw(none)
+      :redraw(none)
     }
-    :fill => return @fill()
-    :walk(stops) => ledger.describe(@game.sheet.map, stops)
+    :fill => {
+      unreached = @game.fill()
+      :redraw(game_text.describe_unreached(unreached))
+    }
     :hint => {
       hint = @game.hint()
-      hint_text.describe(hint, @game.sheet, @game.balls_left())
+      :say(hint_text.describe(hint, @game.sheet, @game.balls_left()))
     }
-    :check => return @check()
+    :check => {
+      verdict = @game.check()
+      text = game_text.describe_verdict(verdict, @game)
+      if verdict is :right { :say(text) } else { :stop(text) }
+    }
     :reveal_answer => {
       @game.give_up()
-      "{@overview()}\n\n{paragraph("{truth(@game.case)} Type new for another case.")}"
+      :say(game_text.describe_answer(@game))
     }
     :new_case(case) => {
       @game = Game(case)
-      @overview()
+      :say(overview(@game))
     }
-  })
+  }
 }
 
 table needs_open_case(command: Command) -> Bool {
   :roll(_) or :fetch or :hint or :write(_) or :fill or :check or :reveal_answer => true
   :walk(_) or :map or :help or :rules or :quit or :new_case(_)                  => false
-}
-
-fn explain(refusal: Refusal, notes: [Finding]) -> Text {
-  match refusal {
-    :no_balls_left => "You have no balls left. If you need another, type fetch."
-    :balls_in_hand => "You still have a ball in hand."
-    :case_closed => "This case is closed. Type new for another."
-    :cant_fill(snag) => paragraph("Nothing is filled in. {explain_snag(snag)}")
-    :no_possible_tilts => {
-      kept = if notes.is_empty() {
-        "You have no notes."
-      } else {
-        words.note_list("Your notes: ", notes)
-      }
-
-      "That would leave no possible tilts from {-max_tilt} to +{max_tilt}, so nothing is written.\n{kept}"
-    }
-  }
-}
-
-fn explain_snag(snag: Snag) -> Text {
-  match snag {
-    :out_by(clue, metres) => {
-      kind = if clue.is_loop() { "loop" } else { "walk between posts" }
-      "By your notes, the {kind} {words.walk(clue.stops)} is out by {metres.with_noun("metre", "metres")}."
-    }
-    :out_of_range(junction, height) => "By your notes, {words.junction(junction)} would be {height}, and heights are from 0 to {max_height}."
-    :only_posts => "Your notes reach no junction but the posts. A road is followed only if its scenery is down to one tilt."
-  }
-}
-
-fn Session.overview(self) -> Text {
-  case = @game.case
-  heading = "Case: {case.level.name} {case.number}    Balls left: {@game.balls_left()}"
-  "{heading}    Each tilt is from {-max_tilt} to +{max_tilt}\n\n{drawing.draw(@game.sheet)}"
-}
-
-fn Session.roll(edit self, road: Road) -> Text {
-  roll = @game.roll(road)  // allow(slow-guard): a map has few roads
-  seems_uphill =
-    (roll.slope is :falls and road.looks > 0) or (roll.slope is :climbs and road.looks < 0)
-  wonder = if seems_uphill { " You would swear that it rolled uphill!" } else { "" }
-  paragraph("The ball {words.roll(roll)}.{wonder} Balls left: {@game.balls_left()}.")
-}
-
-fn Session.fill(edit self) -> Outcome {
-  unreached = @game.fill().map(junction => words.junction(junction))
-  if unreached.is_empty() { return :redraw(none) }
-  :redraw(paragraph("Your notes don't reach {words.listed(unreached)}."))
-}
-
-fn Session.check(edit self) -> Outcome {
-  verdict = @game.check()
-  text = paragraph(match verdict {
-    :unfinished => {
-      blanks = @game.sheet.blank_junctions().map(junction => words.junction(junction))
-      "Fill in {words.listed(blanks)} first."
-    }
-    :wrong_heights => "Not yet: at least one height is wrong."
-    :wrong_roads => "Every height is right! But you haven't accused exactly the deceptive roads."
-    :right => "Solved! {truth(@game.case)} {record(@game)} {invitation(@game.case.level)}"
-  })
-
-  if verdict is :right { :say(text) } else { :stop(text) }
-}
-
-fn truth(case: Case) -> Text {
-  tilts = List.filled_by(
-    case.land.tilts.size,
-    scenery => "{words.scenery(scenery)} {words.signed(case.land.tilts[scenery])}",
-  )
-  deceptive = case.map.roads.filter(road => road.is_deceptive(case.land.heights))
-  roads = words.listed(deceptive.map(road => words.road(road)))
-  "The tilts are {words.listed(tilts)}, and balls seem to roll uphill on {roads}."
-}
-
-fn record(game: Game) -> Text {
-  blemishes = [
-    (game.hints_taken, "hint"),
-    (game.balls_fetched, "fetched ball"),
-    (game.wrong_answers, "wrong answer"),
-  ]
-    .filter(((count, _)) => count > 0)
-    .map(((count, noun)) => count.with_noun(noun, "{noun}s"))
-  if blemishes.is_empty() { "A flawless survey." } else { "It took {words.listed(blemishes)}." }
-}
-
-fn invitation(level: Level) -> Text {
-  harder = Level.all.get(Int(level) + 1) else return "Type new for another case."
-  "Type new for another case, or new {harder.name} for a harder one."
 }

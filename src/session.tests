@@ -7,10 +7,6 @@ pub fn session_on(case: Case) -> Session { Session { game: Game(case) } }
 
 const skipped = "The rest of the line was skipped."
 
-test "the top level has no harder one to offer" {
-  expect invitation(:trek) == "Type new for another case."
-}
-
 test "an empty line draws the map" {
   var player = valley_player()
   expect player.type_line("  ").contains("[A 20]-- pines +2 -->(B  ?)")
@@ -128,7 +124,7 @@ test "a line goes on to the next case only once check has solved this one" {
   [stroll, verdict, blank, filled, unreached] = reply.answers else panic("there are five answers")
   expect stroll.starts_with("Case: stroll 1 ")
   expect verdict.replace("\n", " ").contains("It took 1 wrong answer.")
-  expect blank == Session(:trek, 95).overview()
+  expect blank == overview(Game(Case(:trek, 95)))
   expect filled.starts_with("Case: trek 95 ") and filled.contains("(K 36)")
   expect unreached.starts_with("Your notes don't reach A, B, ")
 }
