@@ -34,21 +34,9 @@ pub fn Session.answer(edit self, line: [u8], fresh_number: fn() -> Number) -> Re
   // Nor does a line whose first command is refused, even while the refusal is being explained.
   claim if Session.obey failed _ and Session.obey never returned _ { identical(self, old self) }
 
-  // What each command has to leave alone, on a line by itself. Only `new` may change a closed case.
-  claim if last commands.parse returned [command] {
-    (was_open, is_open) = (old @game.status is :open, @game.status is :open)
-    keeps_rolls = @game.sheet.rolls == old @game.sheet.rolls
-    keeps_entries = @game.sheet.has_same_entries(old @game.sheet)
-    identical(self, old self) or match command {
-      :map | :help | :rules | :walk(_) | :quit => false
-      :roll(_) => was_open and is_open and keeps_entries
-      :fetch | :hint => was_open and is_open and keeps_rolls and keeps_entries
-      :write(_) => was_open and is_open and keeps_rolls
-      :fill => was_open and is_open and keeps_rolls and @game.sheet.notes == old @game.sheet.notes
-      :check => was_open and keeps_rolls and keeps_entries
-      :reveal_answer => was_open and keeps_rolls
-      :new_case(_) => true
-    }
+  // A line changes only what its commands are meant to.
+  claim if last commands.parse returned listed {
+    changes_only_what_is_asked(listed, old self, self)
   }
 
   listed = commands.parse(line, @game.case, fresh_number) catch mistake {
@@ -67,17 +55,17 @@ fn Session.obey_all(edit self, listed: [Command]) -> Reply {
   claim Session.obey.calls.size == listed.size or is_stopped()
   claim before Session.obey(_, _) { not is_stopped() }
 
-  // However commands are combined, they spend no ball unasked, and can't touch a closed case.
-  claim if not listed.any(command => command is :new_case(_)) {
-    (listed.any(command => command is :roll(_)) or @game.sheet.rolls == old @game.sheet.rolls)
-      and (old @game.status is :open or identical(self, old self))
-  }
+  // This is a step toward the claim on `answer`.
+  claim changes_only_what_is_asked(listed, old self, self)
 
   var answers = List<Text>()
   var last_map: Size? = none  // Where the previous command's map is, if it wrote on the sheet.
   for at, command in listed {
     invariant Session.obey.calls.size == at and not is_stopped()
     invariant identical(self, one_at_a_time(old self, listed[..at]))
+
+    // So if no command was carried out, it was the first that was refused.
+    invariant at == 0 or Session.obey returned _
 
     outcome = @obey(command) catch refusal {
       :stop(game_text.explain_refusal(refusal, @game.sheet.notes))
@@ -106,22 +94,6 @@ fn Session.obey_all(edit self, listed: [Command]) -> Reply {
   Reply { answers }
 }
 
-// Whether a command so far was refused, or was one that ends its line.
-spec fn is_stopped() -> Bool {
-  Session.obey failed _ or Session.obey returned :stop(_) or Session.obey returned :quit
-}
-
-spec fn one_at_a_time(start: Session, listed: [Command]) -> Session {
-  command = listed.last() else return start
-  after_command(one_at_a_time(start, listed[..listed.size - 1]), command)
-}
-
-fn after_command(start: Session, command: Command) -> Session {
-  var session = start
-  _ = session.obey(command) catch _ {}
-  session
-}
-
 fn Session.obey(edit self, command: Command) -> Outcome {
   // Short of a refusal, a line is ended only by a check that doesn't solve the case, or by quit.
   claim if succeeds {
@@ -129,14 +101,11 @@ fn Session.obey(edit self, command: Command) -> Outcome {
       and (result is :quit) == (command is :quit)
   }
 
-  // A command that's refused costs nothing, and nor does one that only looks at the case.
-  claim if fails or command is :map | :help | :rules | :walk(_) { identical(self, old self) }
+  // A command that's refused costs nothing, wherever it is on its line.
+  claim if fails { identical(self, old self) }
 
-  // Short of a new case, a ball is only ever spent by a roll, and a closed case never changes.
-  claim if command is not :roll(_) | :new_case(_) { @game.sheet.rolls == old @game.sheet.rolls }
-  claim if old @game.status is not :open and command is not :new_case(_) {
-    identical(self, old self)
-  }
+  // This is a step toward the claim on `answer`.
+  claim changes_only_what_is_asked([command], old self, self)
 
   if @game.status is not :open and needs_open_case(command) { fail Refusal.case_closed }
 
@@ -185,4 +154,43 @@ fn Session.obey(edit self, command: Command) -> Outcome {
 table needs_open_case(command: Command) -> Bool {
   :roll(_) or :fetch or :hint or :write(_) or :fill or :check or :reveal_answer => true
   :walk(_) or :map or :help or :rules or :quit or :new_case(_)                  => false
+}
+
+// The rest of this file is only for the claims.
+
+// The rule for what commands have to leave alone. Each part of a case stays as it was, unless one
+// of the commands is there to change it. Only `new` may change a closed case.
+spec fn changes_only_what_is_asked(listed: [Command], start: Session, end: Session) -> Bool {
+  (was, now) = (start.game, end.game)
+  only_looks = listed.all(command => command is :map | :help | :rules | :walk(_) | :quit)
+  may_roll = listed.any(command => command is :roll(_))
+  may_write = listed.any(command => command is :write(_) | :fill | :reveal_answer)
+  may_note = listed.any(command => command is :write(_) | :reveal_answer)
+  may_close = listed.any(command => command is :check | :reveal_answer)
+
+  if listed.any(command => command is :new_case(_)) { return true }
+  if only_looks or was.status is not :open { return identical(end, start) }
+  (may_roll or now.sheet.rolls == was.sheet.rolls)
+    and (may_write or now.sheet.has_same_entries(was.sheet))
+    and (may_note or now.sheet.notes == was.sheet.notes)
+    and (may_close or now.status is :open)
+}
+
+// Whether a command so far was refused, or was one that ends its line.
+spec fn is_stopped() -> Bool {
+  Session.obey failed _ or Session.obey returned :stop(_) or Session.obey returned :quit
+}
+
+// The session that these commands would leave, if each were obeyed by itself.
+spec fn one_at_a_time(start: Session, listed: [Command]) -> Session {
+  command = listed.last() else return start
+  copy_after_obeying(one_at_a_time(start, listed[..listed.size - 1]), command)
+}
+
+// The game never calls this. A spec function can't call `obey`, which edits its session, so
+// `one_at_a_time` has this ordinary function do that to a copy.
+fn copy_after_obeying(start: Session, command: Command) -> Session {
+  var session = start
+  _ = session.obey(command) catch _ {}
+  session
 }
