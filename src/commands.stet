@@ -1,7 +1,7 @@
 // Reads what the player types. A command that comes out of here names only things on the map.
 import ./cases { Case, Level, Number }
 import ./land { Road, RoadMap, max_height, max_tilt }
-import ./notes { topic_of }
+import ./notes { gap_topic, range_topic }
 import ./sheet { Entry, Sheet }
 import ./walks { all_clues }
 import ./words
@@ -169,7 +169,7 @@ fn parse_entry(pair: [Text], map: RoadMap) -> Entry {
   if name.size > 1 {
     scenery = parse_scenery(name, map)
     tilt =
-      parse_metres(value, "A tilt", -max_tilt, max_tilt) else return :rub_out((scenery, scenery))
+      parse_metres(value, "A tilt", -max_tilt, max_tilt) else return :rub_out(range_topic(scenery))
     return :note(:between(scenery, tilt, tilt))
   }
 
@@ -218,7 +218,7 @@ fn parse_gap(text: Str, map: RoadMap) -> Entry {
   }
 
   offset = right.trim().trim_prefix(second).trim()
-  if offset == "?" { return :rub_out(topic_of(:apart(upper, lower, 0))) }
+  if offset == "?" { return :rub_out(gap_topic(upper, lower)) }
   :note(:apart(upper, lower, parse_offset(offset) else fail misshapen))
 }
 

@@ -6,10 +6,15 @@ import ./notebook { Notebook, Range }
 // The two sceneries that a note is about, in order. A range has its own scenery twice.
 pub type Topic = (Size, Size)
 
+pub fn range_topic(scenery: Size) -> Topic { (scenery, scenery) }
+
+// It's the same whichever scenery is named first.
+pub fn gap_topic(first: Size, second: Size) -> Topic { (min(first, second), max(first, second)) }
+
 pub fn topic_of(note: Finding) -> Topic {
   match note {
-    :between(scenery, _, _) => (scenery, scenery)
-    :apart(upper, lower, _) => (min(upper, lower), max(upper, lower))
+    :between(scenery, _, _) => range_topic(scenery)
+    :apart(upper, lower, _) => gap_topic(upper, lower)
   }
 }
 
