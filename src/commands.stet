@@ -27,11 +27,36 @@ pub data Mistake { message: Text }
 // A command as it's read, before any case number has been picked for its line.
 type Request = ready(Command) | unpicked_case(Level)
 
+// The case that a command is read against, which is that of the latest `new` before it on its line.
+type Target =
+  | on_screen(read Case)  // There has been no `new`.
+  | numbered(Case)
+  | unpicked(Level)  // The `new` has no number.
+
+fn Target.level(self) -> Level {
+  match self {
+    :on_screen(case) => case.level
+    :numbered(case) => case.level
+    :unpicked(level) => level
+  }
+}
+
+// A command that needs the map is a mistake after a `new` with no number.
+fn Target.map_or_fail(self) -> read RoadMap {
+  match self {
+    :on_screen(case) => case.map
+    :numbered(case) => case.map
+    :unpicked(_) => fail Mistake {
+      message: "The new map hasn't been picked yet. Give new a case number, or look at the new map first.",
+    }
+  }
+}
+
 // Reads all of a line's commands before any is obeyed, so that a mistake in one costs nothing.
 // `fresh_number` picks the case to start if the player asks for a new one and doesn't say which.
-pub fn parse(line: [u8], case: Case, fresh_number: fn() -> Number) -> List<Command> {
+pub fn parse_line(line: [u8], case: Case, fresh_number: fn() -> Number) -> List<Command> {
   var listed = List<Command>()
-  for request in take parse_requests(line, case) {
+  for request in take parse_before_picking(line, case) {
     listed.push(match take request {
       :ready(command) => command
       :unpicked_case(level) => :new_case(Case(level, fresh_number()))
@@ -48,25 +73,26 @@ pub proof fn mistakes_ignore_picks(
   some_picks: fn() -> Number,
   other_picks: fn() -> Number,
 ) {
-  claim if parse(line, case, some_picks) fails Mistake(mistake) {
-    parse(line, case, other_picks) fails Mistake(other) and other == mistake
+  claim if parse_line(line, case, some_picks) fails Mistake(mistake) {
+    parse_line(line, case, other_picks) fails Mistake(other) and other == mistake
   }
 }
 
-fn parse_requests(line: [u8], case: Case) -> List<Request> {
+// Finds every mistake that a line can have. It can't depend on a pick, since it's given none.
+fn parse_before_picking(line: [u8], case: Case) -> List<Request> {
   parts = line.split(';').filter(part => part.skip(0, separators) < part.size)
   if parts.is_empty() { return [:ready(:map)] }
 
-  var requests = List<Request>(), level = case.level, map: RoadMap? = case.map
-  for part in parts {
-    request = parse_request(part, level, map) catch mistake {
+  var requests = List<Request>(), target = Target.on_screen(case)
+  for at, part in parts {
+    request = parse_one_command(part, target) catch mistake {
       if parts.size == 1 { fail mistake }
-      fail Mistake { message: "{mistake.message} {whereabouts(requests)}" }
+      fail Mistake { message: "{mistake.message} {whereabouts(at + 1, target)}" }
     }
 
     match request {
-      :ready(:new_case(next)) => (level, map) = (next.level, next.map)
-      :unpicked_case(next_level) => (level, map) = (next_level, none)
+      :ready(:new_case(next)) => target = :numbered(next)
+      :unpicked_case(level) => target = :unpicked(level)
       :ready(_) => {}
     }
 
@@ -78,15 +104,15 @@ fn parse_requests(line: [u8], case: Case) -> List<Request> {
 
 // Says which command a mistake is in. If the line gave the number of that command's case, it names
 // the case too, since that isn't the map on the screen.
-fn whereabouts(earlier: [Request]) -> Text {
-  place = "That's in command {earlier.size + 1}, and nothing on the line was done."
-  latest_new = earlier.last_where(request => request is :ready(:new_case(_)) | :unpicked_case(_))
-  some(:ready(:new_case(case))) = latest_new else return place
-  "{place} That command was for {case.level.name} {case.number}."
+fn whereabouts(position: Int, target: Target) -> Text {
+  place = "That's in command {position}, and nothing on the line was done."
+  match target {
+    :numbered(case) => "{place} That command was for {case.level.name} {case.number}."
+    :on_screen(_) | :unpicked(_) => place
+  }
 }
 
-// There's no map after a `new` with no number.
-fn parse_request(part: [u8], level: Level, map: RoadMap?) -> Request {
+fn parse_one_command(part: [u8], target: Target) -> Request {
   text = part.utf8() else fail Mistake { message: "That line isn't text that I can read." }
   lowered = text.lower_ascii()
   typed = lowered.split_in(separators).filter(word => not word.is_empty()).map(word => copy word)
@@ -96,32 +122,35 @@ fn parse_request(part: [u8], level: Level, map: RoadMap?) -> Request {
   // This comes first, since M is a junction as well as short for map.
   if words.scenery_names.has(verb)
       or (verb.size == 1 and rest.first() is some(value) and is_value(value)) {
-    return :ready(:write(parse_entries(lowered, typed, needed(map))))
+    return :ready(:write(parse_entries(lowered, typed, target.map_or_fail())))
   }
 
-  // A command that costs anything can't have a junction's letter for short.
-  :ready(match verb {
+  if verb == "new" {
+    parse_new(rest, target.level())
+  } else {
+    :ready(parse_verb(verb, rest, target))
+  }
+}
+
+// A command that costs anything can't have a junction's letter for short.
+fn parse_verb(verb: Str, rest: [Text], target: Target) -> Command {
+  match verb {
     "map" | "m" => alone(:map, verb, rest)
     "help" | "?" => alone(:help, verb, rest)
     "rules" => alone(:rules, verb, rest)
     "quit" | "q" | "exit" => alone(:quit, verb, rest)
-    "roll" | "r" => :roll(parse_one_road(rest, needed(map)))
+    "roll" | "r" => :roll(parse_one_road(rest, target.map_or_fail()))
     "fetch" => alone(:fetch, verb, rest)
     "fill" => alone(:fill, verb, rest)
-    "accuse" => :write(parse_roads(verb, rest, needed(map)).map(road => Entry.accuse(road)))
-    "pardon" => :write(parse_roads(verb, rest, needed(map)).map(road => Entry.pardon(road)))
-    "walk" | "w" => :walk(parse_walk(rest, needed(map)))
+    "accuse" =>
+      :write(parse_roads(verb, rest, target.map_or_fail()).map(road => Entry.accuse(road)))
+    "pardon" =>
+      :write(parse_roads(verb, rest, target.map_or_fail()).map(road => Entry.pardon(road)))
+    "walk" | "w" => :walk(parse_walk(rest, target.map_or_fail()))
     "hint" => alone(:hint, verb, rest)
     "check" => alone(:check, verb, rest)
     "reveal" => alone(:reveal_answer, verb, rest)
-    "new" => return parse_new(rest, level)
     else => fail Mistake { message: "I don't know that command. Type help for the list." }
-  })
-}
-
-fn needed(map: RoadMap?) -> read RoadMap {
-  map else fail Mistake {
-    message: "The new map hasn't been picked yet. Give new a case number, or look at the new map first.",
   }
 }
 

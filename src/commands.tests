@@ -81,7 +81,7 @@ test "every example in the answer to a mistake can be typed on the map in hand" 
   var examples = Set<Text>(), refused = List<Text>()
   for verb in vocabulary + ["new"] {
     for word in vocabulary {
-      _ = parse("{verb} {word}", case, () => picked_number) catch mistake {
+      _ = parse_line("{verb} {word}", case, () => picked_number) catch mistake {
         if mistake.message.cut_text("as in ").1 is some(rest) {
           for example in rest.cut('.').0.split_text(" or ") { examples.add(example) }
         }
@@ -90,7 +90,7 @@ test "every example in the answer to a mistake can be typed on the map in hand" 
   }
 
   for example in examples {
-    _ = parse(example, case, () => picked_number) catch _ { refused.push(example) }
+    _ = parse_line(example, case, () => picked_number) catch _ { refused.push(example) }
   }
 
   // There's one each for roll, accuse, pardon, walk, new, a height, a tilt, a range and a gap.
@@ -156,7 +156,9 @@ test "any jumble of the game's words is obeyed, or else changes nothing" (
     line = [first, second, third].map(pick => vocabulary[pick % vocabulary.size]).join(" ")
     before = copy player
     _ = player.type_line(line)
-    _ = parse(line, before.game().case, () => picked_number) catch _ { expect player == before }
+    _ = parse_line(line, before.game().case, () => picked_number) catch _ {
+      expect player == before
+    }
   }
 }
 

@@ -29,17 +29,17 @@ pub fn Session.greeting(self) -> Text { "{manual.welcome}\n\n{overview(@game)}" 
 // `fresh_number` picks the case to start if the player asks for a new one and doesn't say which.
 pub fn Session.answer(edit self, line: [u8], fresh_number: fn() -> Number) -> Reply {
   // A line with a mistake anywhere in it changes nothing, and doesn't end the game.
-  claim if commands.parse failed _ { identical(self, old self) and not result.quits }
+  claim if commands.parse_line failed _ { identical(self, old self) and not result.quits }
 
   // Nor does a line whose first command is refused, even while the refusal is being explained.
   claim if Session.obey failed _ and Session.obey never returned _ { identical(self, old self) }
 
   // A line changes only what its commands are meant to.
-  claim if last commands.parse returned listed {
+  claim if last commands.parse_line returned listed {
     changes_only_what_is_asked(listed, old self, self)
   }
 
-  listed = commands.parse(line, @game.case, fresh_number) catch mistake {
+  listed = commands.parse_line(line, @game.case, fresh_number) catch mistake {
     return Reply { answers: [paragraph(mistake.message)] }
   }
 

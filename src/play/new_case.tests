@@ -101,7 +101,7 @@ const map_commands: List<Text> = [
 ]
 
 fn mistake_in(line: Str, case: Case, picked: Number = picked_number) -> Text? {
-  _ = commands.parse(line, case, () => picked) catch mistake { return mistake.message }
+  _ = commands.parse_line(line, case, () => picked) catch mistake { return mistake.message }
   none
 }
 
