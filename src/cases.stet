@@ -2,7 +2,7 @@
 import random
 import ./fairness { could_be, is_sure }
 import ./land { Land, RoadMap, Roll, max_height }
-import ./planner { Planner }
+import ./case_planner { CasePlanner }
 import ./solver { deduce, solve, tilts_settle_heights }
 import ./terrain { Shape }
 
@@ -72,7 +72,7 @@ fn is_worth_playing(level: Level, land: Land, map: RoadMap) -> Bool {
   open_groups =
     Set.of(known.ranges.filter(range => not range.is_settled()).map(range => range.group))
   open_groups.size <= level.balls - 1
-    and Planner(map).advise(known, proof_only([]), level.balls) is :roll(_, needed)
+    and CasePlanner(map).plan(known, proof_only([]), level.balls) is :roll(_, needed)
     and needed == level.balls
 }
 
@@ -83,14 +83,14 @@ pub fn offer(level: Level, number: Number, land: Land, map: RoadMap) -> Case? {
 
   if not land.heights.all(height => 0 <= height <= max_height) { return none }
 
-  planner = Planner(map)
+  planner = CasePlanner(map)
   var rolls = List<Roll>()
   while rolls.size < level.balls {
     invariant if not rolls.is_empty() and tilts_settle_heights(map) {
       is_sure(map, [], level.balls)
     }
 
-    match planner.advise(deduce(map, rolls), proof_only(rolls), level.balls - rolls.size) {
+    match planner.plan(deduce(map, rolls), proof_only(rolls), level.balls - rolls.size) {
       :settled => break
       :not_enough_balls => return none
       :roll(road, _) => rolls.push(land.roll(road))

@@ -35,7 +35,7 @@ test "each level has the size, the posts, the balls and the deceptive roads that
   expect Set.of(map.posts.map(post => post.junction)).size == posts
   expect map.roads.count(road => road.looks * (heights[road.to] - heights[road.from]) < 0)
     >= fewest_deceptive
-  expect Planner(map).advise(deduce(map, []), proof_only([]), balls - 1) == :not_enough_balls
+  expect CasePlanner(map).plan(deduce(map, []), proof_only([]), balls - 1) == :not_enough_balls
 }
 
 test "a case is the same each time, and differs from the next" {

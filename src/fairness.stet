@@ -1,6 +1,11 @@
 // What it means that the player never has to guess. It speaks only of lands, maps and balls, so it
-// can't share a mistake with the solver or the planner.
+// can't share a mistake with the solver or with either search for a roll.
 import ./land { Land, Road, RoadMap, Roll, Slope }
+
+// The rolls that a search has come through, real or supposed. Only the claims read them.
+pub type Seen = ProofOnly<List<Roll>>
+
+pub fn and_then(seen: Seen, roll: Roll) -> Seen { proof_only(seen + [roll]) }
 
 // Whether this land could be the truth, for all that the player has seen.
 pub spec fn could_be(land: Land, map: RoadMap, rolls: [Roll]) -> Bool {

@@ -1,6 +1,6 @@
 // Chooses the next hint. It sees only the player's sheet, so every hint is a deduction that the
 // player could have made.
-import ./adviser { best_roll }
+import ./hint_adviser { best_roll }
 import ./equations { Finding }
 import ./fairness { could_be, is_foregone, is_sure, is_sure_from }
 import ./land { Land, Road, Roll }

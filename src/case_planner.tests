@@ -1,18 +1,18 @@
 import ./samples { valley, valley_map, valley_road }
 import ./solver { deduce }
 
-fn advise(map: RoadMap, rolls: [Roll], most_balls: Int) -> Advice {
-  Planner(map).advise(deduce(map, rolls), proof_only(rolls), most_balls)
+fn plan(map: RoadMap, rolls: [Roll], most_balls: Int) -> Plan {
+  CasePlanner(map).plan(deduce(map, rolls), proof_only(rolls), most_balls)
 }
 
 test "the valley's five possible tilts take two balls" {
-  expect advise(valley_map(), [], 1) == :not_enough_balls
-  expect advise(valley_map(), [], 9) == :roll(valley_road(0, 1), 2)
-  expect advise(valley_map(), [valley().roll(valley_road(0, 1))], 9) == :roll(valley_road(1, 2), 1)
+  expect plan(valley_map(), [], 1) == :not_enough_balls
+  expect plan(valley_map(), [], 9) == :roll(valley_road(0, 1), 2)
+  expect plan(valley_map(), [valley().roll(valley_road(0, 1))], 9) == :roll(valley_road(1, 2), 1)
 }
 
 test "no ball is needed when the posts are enough" {
-  expect advise(valley_map(posted: [0, 5]), [], 0) == :settled
+  expect plan(valley_map(posted: [0, 5]), [], 0) == :settled
 }
 
 test "a roll that would settle the case only by luck isn't enough" {
@@ -23,5 +23,5 @@ test "a roll that would settle the case only by luck isn't enough" {
     [0],
   )
   expect deduce(map, [Roll { road: map.roads[0], slope: :level }]).is_settled()
-  expect advise(map, [], 9) == :not_enough_balls
+  expect plan(map, [], 9) == :not_enough_balls
 }

@@ -1,30 +1,29 @@
-// Chooses where to roll, so that simple steps settle the tilts whatever the balls turn out to show.
-// Cases are picked by these plans, so a cleverer planner would change what their numbers mean.
-import ./fairness { is_sure, is_sure_from, more_balls_are_sure }
+// Decides whether a case can be offered, by planning rolls after which simple steps settle the
+// tilts, whatever the balls show. The player never sees these plans.
+//
+// Cases are picked by them, so a cleverer planner would change what the case numbers mean. That's
+// why the hints have a search of their own, in hint_adviser.stet.
+import ./fairness { Seen, and_then, is_sure, is_sure_from, more_balls_are_sure }
 import ./land { Road, RoadMap, Roll, Slope }
 import ./notebook { Notebook, read_roll }
 import ./solver { follow_clues, is_sound, tilts_settle_heights }
 import ./walks { Clue, all_clues }
 
-pub type Advice = settled | roll(road: Road, balls_needed: Int) | not_enough_balls
+// How a plan begins, and how many balls it takes at worst.
+pub type Plan = settled | roll(road: Road, balls_needed: Int) | not_enough_balls
 
-// The rolls that a notebook was made from, real or supposed. Only the claims read them.
-pub type Seen = ProofOnly<List<Roll>>
-
-pub fn and_then(seen: Seen, roll: Roll) -> Seen { proof_only(seen + [roll]) }
-
-pub type Planner { pub readonly map: ProofOnly<RoadMap>, roads: List<Road>, clues: List<Clue> }
+pub type CasePlanner { pub readonly map: ProofOnly<RoadMap>, roads: List<Road>, clues: List<Clue> }
   claim @roads == @map.roads
   claim every clue in @clues { clue.is_true_of(@map) }
 
-pub fn Planner.new(map: RoadMap) -> Planner {
+pub fn CasePlanner.new(map: RoadMap) -> CasePlanner {
   claim result.map == map
 
-  Planner { map: proof_only(map), roads: map.roads, clues: all_clues(map) }
+  CasePlanner { map: proof_only(map), roads: map.roads, clues: all_clues(map) }
 }
 
 // Finds the roll that leaves the fewest still to make, in the worst case.
-pub fn Planner.advise(self, start: Notebook, seen: Seen, most_balls: Int) -> Advice {
+pub fn CasePlanner.plan(self, start: Notebook, seen: Seen, most_balls: Int) -> Plan {
   claim if result is :roll(road, needed) { @map.roads.has(road) and 1 <= needed <= most_balls }
   claim if is_sound(start, @map, seen) and tilts_settle_heights(@map) {
     match result {
@@ -39,7 +38,7 @@ pub fn Planner.advise(self, start: Notebook, seen: Seen, most_balls: Int) -> Adv
   if known.is_settled() { return :settled }
 
   // Most clues have been used up by now, and the search needn't read those again.
-  rest = Planner { ..self, clues: @clues.filter(clue => not known.implies(clue.equation)) }
+  rest = CasePlanner { ..self, clues: @clues.filter(clue => not known.implies(clue.equation)) }
   for balls in 1..=most_balls {
     if rest.sure_road(known, seen, balls) is some(road) {
       prove if is_sure(@map, seen, balls) { is_sure(@map, seen, most_balls) } by {
@@ -54,7 +53,7 @@ pub fn Planner.advise(self, start: Notebook, seen: Seen, most_balls: Int) -> Adv
 }
 
 // A road for the first of these balls, after which the rest are sure to be enough.
-fn Planner.sure_road(self, known: Notebook, seen: Seen, balls: Int) -> Road? {
+fn CasePlanner.sure_road(self, known: Notebook, seen: Seen, balls: Int) -> Road? {
   require balls > 0
   claim if result is some(road) { @roads.has(road) }
   claim if result is some(road) and is_sound(known, @map, seen) and tilts_settle_heights(@map) {
@@ -70,7 +69,7 @@ fn Planner.sure_road(self, known: Notebook, seen: Seen, balls: Int) -> Road? {
 }
 
 // No balls are needed after an outcome that can't happen.
-fn Planner.are_enough(self, supposed: Notebook, seen: Seen, balls: Int) -> Bool {
+fn CasePlanner.are_enough(self, supposed: Notebook, seen: Seen, balls: Int) -> Bool {
   claim if result and is_sound(supposed, @map, seen) and tilts_settle_heights(@map) {
     is_sure(@map, seen, balls)
   }

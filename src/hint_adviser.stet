@@ -1,8 +1,8 @@
 // Chooses the roll that a hint advises. It works from the lands that are still possible, so no
-// player can be sure with fewer balls.
-import ./fairness { foregone_roll_is_spare, is_foregone, is_sure, is_sure_from }
+// player can be sure with fewer balls. Case numbers don't depend on it, as they do on
+// case_planner.stet.
+import ./fairness { Seen, and_then, foregone_roll_is_spare, is_foregone, is_sure, is_sure_from }
 import ./land { Land, Road, RoadMap, Roll, Slope }
-import ./planner { Seen, and_then }
 import ./solver { are_possible }
 
 // The first roll of a shortest sure plan, and how many balls that takes. Returns none if it takes
