@@ -1,6 +1,6 @@
 // The cases that are offered to the player. Each is known by its level and its number.
 import random
-import ./fairness { could_be, is_sure }
+import ./fairness { is_sure }
 import ./land { Land, RoadMap, Roll, max_height }
 import ./case_planner { CasePlanner }
 import ./solver { deduce, solve, tilts_settle_heights }
@@ -21,7 +21,6 @@ pub type Case {
   pub readonly number: Number,
   pub readonly land: Land,
   pub readonly map: RoadMap,
-  settling_rolls: List<Roll>,
 }
   claim @land.fits(@map)
   // Every true height is one that the player can enter.
@@ -29,13 +28,8 @@ pub type Case {
   // The player never has to guess: the balls can be rolled so as to leave only one possible land,
   // whatever they show.
   claim is_sure(@map, [], @level.balls)
+  // The planner only reasons about tilts, so its proof of `is_sure` rests on this.
   claim tilts_settle_heights(@map)
-  // These are the rolls that the plan makes on the true land. No other land agrees with them.
-  claim @settling_rolls.size <= @level.balls
-  claim every roll in @settling_rolls { @map.roads.has(roll.road) and @land.shows(roll) }
-  claim every other: Land {
-    if could_be(other, @map, @settling_rolls) { other == @land }
-  }
 
 // Makes up countrysides until one is worth playing and fair.
 pub fn Case.new(level: Level, number: Number) -> Case {
@@ -83,6 +77,8 @@ pub fn offer(level: Level, number: Number, land: Land, map: RoadMap) -> Case? {
 
   if not land.heights.all(height => 0 <= height <= max_height) { return none }
 
+  // A plan only settles the tilts, and a junction that's cut off from the posts would stay in
+  // doubt. So the plan is played out on the true land, and `solve` then has to reach every height.
   planner = CasePlanner(map)
   var rolls = List<Roll>()
   while rolls.size < level.balls {
@@ -98,5 +94,5 @@ pub fn offer(level: Level, number: Number, land: Land, map: RoadMap) -> Case? {
   }
 
   if solve(map, rolls) is none { return none }
-  Case { level, number, land, map, settling_rolls: rolls }
+  Case { level, number, land, map }
 }
