@@ -152,7 +152,7 @@ the proofs rule out a crash or a hang.
 |-|-|
 | land, terrain, cases | The truth and its map, making them up, and deciding which to offer |
 | fairness | What it means that you never have to guess, for the proofs |
-| walks, equations, notebook, solver, trials | Deduction from loops, posts and balls |
+| walks, equations, knowledge, solver, trials | Deduction from loops, posts and balls |
 | case_planner, hint_adviser | Where to roll: by simple steps to pick a case, and with the fewest balls for a hint |
 | notes, filling | What follows from the player's notes alone: working ranges, and heights |
 | sheet, game, tutor | What the player has seen and written, a case in play, and the choice of hint |

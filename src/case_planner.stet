@@ -5,7 +5,7 @@
 // why the hints have a search of their own, in hint_adviser.stet.
 import ./fairness { Seen, and_then, is_sure, is_sure_from, more_balls_are_sure }
 import ./land { Road, RoadMap, Roll, Slope }
-import ./notebook { Notebook, read_roll }
+import ./knowledge { Knowledge, read_roll }
 import ./solver { follow_clues, is_sound, tilts_settle_heights }
 import ./walks { Clue, all_clues }
 
@@ -23,7 +23,7 @@ pub fn CasePlanner.new(map: RoadMap) -> CasePlanner {
 }
 
 // Finds the roll that leaves the fewest still to make, in the worst case.
-pub fn CasePlanner.plan(self, start: Notebook, seen: Seen, most_balls: Int) -> Plan {
+pub fn CasePlanner.plan(self, start: Knowledge, seen: Seen, most_balls: Int) -> Plan {
   claim if result is :roll(road, needed) { @map.roads.has(road) and 1 <= needed <= most_balls }
   claim if is_sound(start, @map, seen) and tilts_settle_heights(@map) {
     match result {
@@ -53,7 +53,7 @@ pub fn CasePlanner.plan(self, start: Notebook, seen: Seen, most_balls: Int) -> P
 }
 
 // A road for the first of these balls, after which the rest are sure to be enough.
-fn CasePlanner.sure_road(self, known: Notebook, seen: Seen, balls: Int) -> Road? {
+fn CasePlanner.sure_road(self, known: Knowledge, seen: Seen, balls: Int) -> Road? {
   require balls > 0
   claim if result is some(road) { @roads.has(road) }
   claim if result is some(road) and is_sound(known, @map, seen) and tilts_settle_heights(@map) {
@@ -69,7 +69,7 @@ fn CasePlanner.sure_road(self, known: Notebook, seen: Seen, balls: Int) -> Road?
 }
 
 // No balls are needed after an outcome that can't happen.
-fn CasePlanner.are_enough(self, supposed: Notebook, seen: Seen, balls: Int) -> Bool {
+fn CasePlanner.are_enough(self, supposed: Knowledge, seen: Seen, balls: Int) -> Bool {
   claim if result and is_sound(supposed, @map, seen) and tilts_settle_heights(@map) {
     is_sure(@map, seen, balls)
   }
@@ -81,8 +81,8 @@ fn CasePlanner.are_enough(self, supposed: Notebook, seen: Seen, balls: Int) -> B
     or (balls > 0 and @sure_road(known, seen, balls) is not none)
 }
 
-// Whether the notebook leaves open which way a ball would roll.
-fn is_in_doubt(known: Notebook, road: Road) -> Bool {
+// Whether what's known leaves open which way a ball would roll.
+fn is_in_doubt(known: Knowledge, road: Road) -> Bool {
   range = known.ranges[road.scenery]
   not range.is_settled() and range.low <= road.looks <= range.high
 }

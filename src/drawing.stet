@@ -8,7 +8,7 @@ const margin = 3
 const junction_width = 6
 const road_width = 15
 
-// Lines from a junction to the one south of it. That leaves room for a label and two notes.
+// Lines from a junction to the one south of it. That leaves room for a label and two captions.
 const row_height = 6
 
 // The roads between the `traced` stops are drawn heavily.
@@ -67,8 +67,8 @@ fn Page.draw_eastward(edit self, sheet: Sheet, road: Road, stroke: Str) {
 
   middle = x + junction_width + road_width / 2
   @write_centered(middle, y, " {label(sheet, road)} ")
-  if ball_note(sheet, road) is some(note) { @write_centered(middle, y - 1, note) }
-  if tilt_note(sheet, road) is some(note) { @write_centered(middle, y + 1, note) }
+  if ball_caption(sheet, road) is some(caption) { @write_centered(middle, y - 1, caption) }
+  if rise_caption(sheet, road) is some(caption) { @write_centered(middle, y + 1, caption) }
 }
 
 fn Page.draw_southward(edit self, sheet: Sheet, road: Road, stroke: Str) {
@@ -77,11 +77,11 @@ fn Page.draw_southward(edit self, sheet: Sheet, road: Road, stroke: Str) {
   for step in 1..row_height - 1 { @write(middle, y + step, stroke) }
   @write(middle, y + row_height - 1, "v")
   @write_centered(middle, y + 2, label(sheet, road))
-  if tilt_note(sheet, road) is some(note) { @write_centered(middle, y + 3, note) }
-  if ball_note(sheet, road) is some(note) { @write_centered(middle, y + 4, note) }
+  if rise_caption(sheet, road) is some(caption) { @write_centered(middle, y + 3, caption) }
+  if ball_caption(sheet, road) is some(caption) { @write_centered(middle, y + 4, caption) }
 }
 
-// The first line is kept for notes above the top roads.
+// The first line is kept for captions above the top roads.
 fn place_of(sheet: Sheet, junction: Size) -> (Size, Size) {
   (column, row) = (junction % sheet.map.columns, junction / sheet.map.columns)
   (margin + column * (junction_width + road_width), 1 + row * row_height)
@@ -99,13 +99,13 @@ fn label(sheet: Sheet, road: Road) -> Text {
 }
 
 // The road's true rise, if the player's notes are right.
-fn tilt_note(sheet: Sheet, road: Road) -> Text? {
+fn rise_caption(sheet: Sheet, road: Road) -> Text? {
   range = sheet.working_ranges()[road.scenery]
   if range.low == -max_tilt and range.high == max_tilt { return none }
   "so {words.span(road.looks - range.high, road.looks - range.low)}"
 }
 
-fn ball_note(sheet: Sheet, road: Road) -> Text? {
+fn ball_caption(sheet: Sheet, road: Road) -> Text? {
   match (try sheet.roll_on(road)).slope {
     :falls => "ball to {words.junction(road.to)}"
     :level => "ball still"

@@ -32,7 +32,7 @@ test "notes, balls, accusations and a traced loop all show" {
     """
 }
 
-test "a ball's note is by its own road, and names the lower end unless the road is level" {
+test "a ball's caption is by its own road, and names the lower end unless the road is level" {
   var sheet = Sheet(valley_map())
   sheet.rolls = [
     Roll { road: valley_road(0, 1), slope: :level },

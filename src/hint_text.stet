@@ -3,7 +3,7 @@ import ./drawing
 import ./equations { Finding }
 import ./land { Land, Road, Roll }
 import ./ledger
-import ./notebook { Notebook }
+import ./knowledge { Knowledge }
 import ./sheet { Sheet }
 import ./trials { Step }
 import ./tutor { Hint }
@@ -41,7 +41,7 @@ fn trace(clue: Clue) -> Text {
   "{idea} Type walk {walk} to add it up, or hint to be told what it reveals."
 }
 
-fn work_out(clue: Clue, finding: Finding, before: Notebook, after: Notebook) -> Text {
+fn work_out(clue: Clue, finding: Finding, before: Knowledge, after: Knowledge) -> Text {
   var sentences = List<Text>()
   facts = facts_used(clue, before)
   if not facts.is_empty() { sentences.push("You already know that {listed(facts)}.") }
@@ -52,7 +52,7 @@ fn work_out(clue: Clue, finding: Finding, before: Notebook, after: Notebook) -> 
 }
 
 // Each sentence begins a line, which keeps the equations in one piece.
-fn try_tilts(step: Step, before: Notebook, after: Notebook) -> Text {
+fn try_tilts(step: Step, before: Knowledge, after: Knowledge) -> Text {
   clue = step.trial.clue
   shorter = before.substituted(clue.equation)
   unknowns = shorter.sceneries()
@@ -86,7 +86,7 @@ fn alternatives(choices: [List<Int>], unknowns: [Size]) -> Text {
 }
 
 // What has to be put into the clue's equation to bring it down to one or two tilts.
-fn facts_used(clue: Clue, known: Notebook) -> List<Text> {
+fn facts_used(clue: Clue, known: Knowledge) -> List<Text> {
   var facts = List<Text>()
   for index, weight in clue.equation.weights {
     if weight == 0 { continue }
@@ -101,14 +101,14 @@ fn facts_used(clue: Clue, known: Notebook) -> List<Text> {
   facts
 }
 
-fn range_of(index: Size, known: Notebook) -> Text {
+fn range_of(index: Size, known: Knowledge) -> Text {
   range = known.ranges[index]
   if range.is_settled() { return "{scenery(index)} = {signed(range.low)}" }
   "{scenery(index)} is from {signed(range.low)} to {signed(range.high)}"
 }
 
 // The ranges that a step has narrowed.
-fn news(before: Notebook, after: Notebook) -> Text {
+fn news(before: Knowledge, after: Knowledge) -> Text {
   var narrowed = List<Text>()
   for index, now in after.ranges {
     was = before.ranges[index]
@@ -131,7 +131,7 @@ fn read_ball(roll: Roll) -> Text {
     + "So the tilt of the {scenery(road.scenery)} is {comparison} {signed(road.looks)}."
 }
 
-fn advise_roll(road: Road, known: Notebook, is_short_of_balls: Bool) -> Text {
+fn advise_roll(road: Road, known: Knowledge, is_short_of_balls: Bool) -> Text {
   warning = if is_short_of_balls { " You may have to fetch a ball before you're done." } else { "" }
   "No loop adds anything simple now, so it's time for a ball. So far, {range_of(road.scenery, known)}. Type roll "
     + "{words.road(road)} to learn whether it's above, at or below {signed(road.looks)}.{warning}"

@@ -31,7 +31,7 @@ test "a wrong note is rubbed out if the truth can't be noted yet" {
 }
 
 test "two tilts that are equal are told without a gap, and narrow nothing" {
-  before = Notebook.blank(valley_map())
+  before = Knowledge.blank(valley_map())
   expect tie(0, 1, 0) == "pines = walls"
   expect news(before, before.with_finding(:apart(0, 1, 0))) == "Settle either, and you have both."
 }

@@ -1,7 +1,7 @@
 // The ranges and gaps that the player has noted, and what follows from them alone.
 import ./equations { Finding }
 import ./land { RoadMap, max_tilt }
-import ./notebook { Notebook, Range }
+import ./knowledge { Knowledge, Range }
 
 // The two sceneries that a note is about, in order. A range has its own scenery twice.
 pub type Topic = (Size, Size)
@@ -68,7 +68,7 @@ pub fn working_ranges(notes: [Finding], map: RoadMap) -> List<Range>? {
       and are_allowed(ranges.map(range => range.high), notes, map)
   }
 
-  var known = Notebook.blank(map)
+  var known = Knowledge.blank(map)
   for at, note in notes {
     invariant every tilts: List<Int> { known.allows(tilts) == are_allowed(tilts, notes[..at], map) }
     invariant known.is_tidy()

@@ -2,7 +2,7 @@
 // which are given only this, can't let a secret slip.
 import ./equations { Finding }
 import ./land { Land, Road, RoadMap, Roll }
-import ./notebook { Range }
+import ./knowledge { Range }
 import ./notes { Topic, with_note, without_topic, working_ranges }
 
 pub data Sheet {

@@ -1,12 +1,12 @@
 // Works a case out as a player could, from the map and the rolls alone.
 import ./fairness { could_be }
 import ./land { Land, Road, RoadMap, Roll, max_tilt }
-import ./notebook { Notebook, read_roll }
+import ./knowledge { Knowledge, read_roll }
 import ./walks { Clue, all_clues }
 
 // Reads the clues until none has anything new. Each finding settles a group of sceneries or joins
 // two, so there are no more findings than sceneries.
-pub fn follow_clues(start: Notebook, clues: [Clue]) -> Notebook {
+pub fn follow_clues(start: Knowledge, clues: [Clue]) -> Knowledge {
   claim every tilts: List<Int> {
     if start.allows(tilts) and every clue in clues { clue.equation.holds(tilts) } {
       result.allows(tilts)
@@ -24,14 +24,14 @@ pub fn follow_clues(start: Notebook, clues: [Clue]) -> Notebook {
 }
 
 // The first clue that adds to what's known.
-pub fn revealing_clue(known: Notebook, clues: [Clue]) -> Clue? {
+pub fn revealing_clue(known: Knowledge, clues: [Clue]) -> Clue? {
   claim if result is some(clue) { clues.has(clue) }
 
   clues.first_where(clue => known.read_equation(clue.equation) is not none)
 }
 
-// Whether the notebook rules out no land that could be the truth.
-pub spec fn is_sound(known: Notebook, map: RoadMap, rolls: [Roll]) -> Bool {
+// Whether what's known rules out no land that could be the truth.
+pub spec fn is_sound(known: Knowledge, map: RoadMap, rolls: [Roll]) -> Bool {
   every land: Land {
     if could_be(land, map, rolls) { known.allows(land.tilts) }
   }
@@ -47,10 +47,10 @@ pub spec fn tilts_settle_heights(map: RoadMap) -> Bool {
 }
 
 // What the rolls and the simple walks say about the tilts. A harder walk may say more.
-pub fn deduce(map: RoadMap, rolls: [Roll]) -> Notebook {
+pub fn deduce(map: RoadMap, rolls: [Roll]) -> Knowledge {
   claim is_sound(result, map, rolls)
 
-  var known = Notebook.blank(map)
+  var known = Knowledge.blank(map)
   for roll in rolls { known = known.with_finding(read_roll(roll)) }
 
   follow_clues(known, all_clues(map))

@@ -1,6 +1,6 @@
 // Reads a harder walk, whose sum doesn't come down to one tilt or to the gap between two, by trying
 // the whole numbers that are left.
-import ./notebook { Notebook }
+import ./knowledge { Knowledge }
 import ./walks { Clue }
 
 // A walk, and the choices of tilts that were found to fit its sum.
@@ -18,7 +18,7 @@ fn Trial.new(clue: Clue, choices: [List<Int>]) -> Trial {
   Trial { clue, fits: choices.filter(tilts => clue.equation.is_met_by(tilts)) }
 }
 
-fn Trial.narrows(self, known: Notebook) -> Bool { known.narrowed_to(@fits) != known }
+fn Trial.narrows(self, known: Knowledge) -> Bool { known.narrowed_to(@fits) != known }
 
 // A trial, and an earlier walk that then rules out some of its fits, if it takes two to narrow a
 // range.
@@ -34,7 +34,7 @@ pub fn Step.fits(self) -> List<List<Int>> { (@cross_check else @trial).fits }
 // `last_tried` is the walk of the step before.
 //
 // The simple walks leave a case at most two unknowns, so a third equation could add nothing.
-pub fn harder_step(known: Notebook, clues: [Clue], last_tried: [Size]) -> Step? {
+pub fn harder_step(known: Knowledge, clues: [Clue], last_tried: [Size]) -> Step? {
   claim if result is some(step) {
     every tilts: List<Int> {
       if known.allows(tilts) and every clue in clues { clue.equation.holds(tilts) } {

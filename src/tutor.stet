@@ -4,7 +4,7 @@ import ./hint_adviser { best_roll }
 import ./equations { Finding }
 import ./fairness { could_be, is_foregone, is_sure, is_sure_from }
 import ./land { Land, Road, Roll }
-import ./notebook { Notebook, read_roll }
+import ./knowledge { Knowledge, read_roll }
 import ./notes { are_consistent, are_true, topic_of, with_note, working_ranges }
 import ./sheet { Sheet, has_right_heights, is_right }
 import ./solver { is_sound, possible_lands, revealing_clue }
@@ -13,10 +13,10 @@ import ./walks { Clue, Leg, all_clues, leg_between }
 
 pub type Hint =
   | trace(Clue)
-  | work_out(Clue, finding: Finding, before: Notebook, after: Notebook)
-  | try_tilts(Step, before: Notebook, after: Notebook)
-  | read_ball(Roll, before: Notebook, after: Notebook)
-  | roll(Road, balls_needed: Int, known: Notebook)
+  | work_out(Clue, finding: Finding, before: Knowledge, after: Knowledge)
+  | try_tilts(Step, before: Knowledge, after: Knowledge)
+  | read_ball(Roll, before: Knowledge, after: Knowledge)
+  | roll(Road, balls_needed: Int, known: Knowledge)
   | fix_note(truth: Finding, can_be_noted: Bool)  // Another wrong note may contradict the truth.
   | climb(Leg, answer: Land)
   | fix_road(Road, answer: Land)
@@ -49,7 +49,7 @@ pub spec fn Hint.is_true_of(self, land: Land, sheet: Sheet) -> Bool {
 }
 
 pub type Tutor {
-  pub readonly told: Notebook,
+  pub readonly told: Knowledge,
   traced: List<Size> = [],      // A walk that has been traced, and not yet worked out.
   last_tried: List<Size> = [],  // The harder walk that was last worked out.
 }
@@ -57,7 +57,7 @@ pub type Tutor {
 pub fn Tutor.new(sheet: Sheet) -> Tutor {
   claim is_sound(result.told, sheet.map, sheet.rolls)
 
-  Tutor { told: Notebook.blank(sheet.map) }
+  Tutor { told: Knowledge.blank(sheet.map) }
 }
 
 // `most_balls` has to be enough to settle the case from its start.
@@ -129,7 +129,7 @@ fn Tutor.begins_walk(edit self, clue: Clue) -> Bool {
 }
 
 // A note that the player has deduced needs no explaining. One that's only a lucky guess is ignored.
-fn with_sound_notes(take told: Notebook, notes: [Finding], lands: [Land]) -> Notebook {
+fn with_sound_notes(take told: Knowledge, notes: [Finding], lands: [Land]) -> Knowledge {
   claim every land in lands {
     if (old told).allows(land.tilts) { result.allows(land.tilts) }
   }

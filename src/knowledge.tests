@@ -1,8 +1,8 @@
-fn three_sceneries() -> Notebook {
-  Notebook.blank(RoadMap { columns: 1, junction_count: 0, scenery_count: 3, roads: [], posts: [] })
+fn three_sceneries() -> Knowledge {
+  Knowledge.blank(RoadMap { columns: 1, junction_count: 0, scenery_count: 3, roads: [], posts: [] })
 }
 
-fn Notebook.ends(self) -> List<(Int, Int)> { @ranges.map(range => (range.low, range.high)) }
+fn Knowledge.ends(self) -> List<(Int, Int)> { @ranges.map(range => (range.low, range.high)) }
 
 test "a gap between two tilts narrows both, and they then move together" {
   tied = three_sceneries().with_finding(:apart(0, 1, 4))
@@ -34,7 +34,7 @@ test "an equation that has been used has nothing new" {
   expect three_sceneries().with_finding(:apart(0, 1, 4)).read_equation(equation) is none
 }
 
-test "a notebook implies or refutes an equation only if nothing in it is left open" {
+test "an equation is implied or refuted only if nothing in it is left open" {
   tied = three_sceneries().with_finding(:apart(0, 1, 4))
   verdicts = [([2, -2, 0], 8), ([2, -2, 0], 7), ([1, 0, -1], 0)].map(((weights, total)) => {
     equation = Equation { weights, total }

@@ -1,14 +1,14 @@
-// What has been deduced about the tilts, in the form that a person would keep it: a range for each
-// scenery, and which sceneries are a known distance apart.
+// What's known of the tilts, in the form that a person would keep it: a range for each scenery, and
+// which sceneries have a known gap between them.
 import ./equations { Equation, Finding, weighted_sum }
 import ./land { Land, RoadMap, Roll, max_tilt }
 
 // Sceneries with the same `group` are tied: each is equally far above its `low`.
 pub data Range { low: Int, high: Int, group: Size }
 
-pub data Notebook { ranges: List<Range> }
+pub data Knowledge { ranges: List<Range> }
 
-pub spec fn Notebook.allows(self, tilts: [Int]) -> Bool {
+pub spec fn Knowledge.allows(self, tilts: [Int]) -> Bool {
   tilts.size == @ranges.size
     and every s, range in @ranges { range.low <= tilts[s] <= range.high }
     and every s, a in @ranges {
@@ -21,7 +21,7 @@ pub spec fn Notebook.allows(self, tilts: [Int]) -> Bool {
 }
 
 // Whether no range is empty, and those that are tied are equally wide.
-pub spec fn Notebook.is_tidy(self) -> Bool {
+pub spec fn Knowledge.is_tidy(self) -> Bool {
   every a in @ranges {
     a.low <= a.high and every b in @ranges {
       if a.group == b.group { a.high - a.low == b.high - b.low }
@@ -29,12 +29,12 @@ pub spec fn Notebook.is_tidy(self) -> Bool {
   }
 }
 
-pub fn Notebook.blank(map: RoadMap) -> Notebook {
+pub fn Knowledge.blank(map: RoadMap) -> Knowledge {
   claim every land: Land {
     if land.fits(map) { result.allows(land.tilts) }
   }
 
-  Notebook {
+  Knowledge {
     ranges: List.filled_by(map.scenery_count, group => Range {
       low: -max_tilt,
       high: max_tilt,
@@ -45,13 +45,13 @@ pub fn Notebook.blank(map: RoadMap) -> Notebook {
 
 pub fn Range.is_settled(self) -> Bool { @low == @high }
 
-pub fn Notebook.is_settled(self) -> Bool { @ranges.all(range => range.is_settled()) }
+pub fn Knowledge.is_settled(self) -> Bool { @ranges.all(range => range.is_settled()) }
 
-// This only happens to a notebook that supposes a roll which can't happen.
-pub fn Notebook.is_impossible(self) -> Bool { @ranges.any(range => range.low > range.high) }
+// This only happens after supposing a roll that can't happen.
+pub fn Knowledge.is_impossible(self) -> Bool { @ranges.any(range => range.low > range.high) }
 
 // Every choice of tilts that keeps to the ranges and the ties.
-pub fn Notebook.choices(self) -> List<List<Int>> {
+pub fn Knowledge.choices(self) -> List<List<Int>> {
   claim every tilts: List<Int> {
     if @allows(tilts) { result.has(tilts) }
   }
@@ -59,7 +59,7 @@ pub fn Notebook.choices(self) -> List<List<Int>> {
   @choices_for_first(@ranges.size)
 }
 
-fn Notebook.choices_for_first(self, count: Size) -> List<List<Int>> {
+fn Knowledge.choices_for_first(self, count: Size) -> List<List<Int>> {
   require count <= @ranges.size
   claim every tilts: List<Int> {
     if @allows(tilts) { result.has(tilts[..count]) }
@@ -70,7 +70,7 @@ fn Notebook.choices_for_first(self, count: Size) -> List<List<Int>> {
 }
 
 // Each way to add the next scenery's tilt to those that have been chosen.
-fn Notebook.extensions(self, chosen: [Int]) -> List<List<Int>> {
+fn Knowledge.extensions(self, chosen: [Int]) -> List<List<Int>> {
   claim every tilts: List<Int> {
     if @allows(tilts) and tilts[..chosen.size] == chosen { result.has(tilts[..chosen.size + 1]) }
   }
@@ -91,7 +91,7 @@ fn Notebook.extensions(self, chosen: [Int]) -> List<List<Int>> {
   longer
 }
 
-pub fn Notebook.with_finding(self, finding: Finding) -> Notebook {
+pub fn Knowledge.with_finding(self, finding: Finding) -> Knowledge {
   // A true finding never rules out the truth.
   claim every tilts: List<Int> {
     if @allows(tilts) and finding.holds(tilts) { result.allows(tilts) }
@@ -110,8 +110,8 @@ pub fn Notebook.with_finding(self, finding: Finding) -> Notebook {
   }
 }
 
-// Whether the finding is false for all the tilts that this notebook allows.
-pub fn Notebook.rules_out(self, finding: Finding) -> Bool {
+// Whether the finding is false for all the tilts that are still allowed.
+pub fn Knowledge.rules_out(self, finding: Finding) -> Bool {
   claim every tilts: List<Int> {
     if result and @allows(tilts) { not finding.holds(tilts) }
   }
@@ -128,7 +128,7 @@ pub fn Notebook.rules_out(self, finding: Finding) -> Bool {
 }
 
 // Narrows each range to the least and the most that its tilt is in these choices.
-pub fn Notebook.narrowed_to(self, choices: [List<Int>]) -> Notebook {
+pub fn Knowledge.narrowed_to(self, choices: [List<Int>]) -> Knowledge {
   claim every tilts in choices {
     if @allows(tilts) { result.allows(tilts) }
   }
@@ -145,10 +145,10 @@ pub fn Notebook.narrowed_to(self, choices: [List<Int>]) -> Notebook {
 }
 
 // Narrows a scenery's range, and moves the ends of those that are tied to it by as much.
-fn Notebook.narrowed(self, scenery: Size, low: Int, high: Int) -> Notebook {
+fn Knowledge.narrowed(self, scenery: Size, low: Int, high: Int) -> Knowledge {
   known = @ranges[scenery]
   (raise, lower) = (max(low - known.low, 0), max(known.high - high, 0))
-  Notebook {
+  Knowledge {
     ranges: @ranges.map(range => if range.group != known.group {
       range
     } else {
@@ -157,7 +157,7 @@ fn Notebook.narrowed(self, scenery: Size, low: Int, high: Int) -> Notebook {
   }
 }
 
-fn Notebook.tied(self, upper: Size, lower: Size, gap: Int) -> Notebook {
+fn Knowledge.tied(self, upper: Size, lower: Size, gap: Int) -> Knowledge {
   claim every tilts: List<Int> {
     if @allows(tilts) and tilts[upper] == tilts[lower] + gap { result.allows(tilts) }
   }
@@ -167,7 +167,7 @@ fn Notebook.tied(self, upper: Size, lower: Size, gap: Int) -> Notebook {
 
   (low, high) = (max(above.low, below.low + gap), min(above.high, below.high + gap))
   aligned = @narrowed(upper, low, high).narrowed(lower, low - gap, high - gap)
-  Notebook {
+  Knowledge {
     ranges: aligned.ranges.map(range => {
       if range.group == below.group { Range { ..range, group: above.group } } else { range }
     }),
@@ -190,9 +190,9 @@ pub fn read_roll(roll: Roll) -> Finding {
   }
 }
 
-// Returns what's new in an equation, if with the help of this notebook it comes down to one tilt,
+// Returns what's new in an equation, if with the help of what's known it comes down to one tilt,
 // or to the gap between two.
-pub fn Notebook.read_equation(self, equation: Equation) -> Finding? {
+pub fn Knowledge.read_equation(self, equation: Equation) -> Finding? {
   claim if result is some(finding) {
     every tilts: List<Int> {
       if @allows(tilts) and equation.holds(tilts) { finding.holds(tilts) }
@@ -202,12 +202,12 @@ pub fn Notebook.read_equation(self, equation: Equation) -> Finding? {
   @substituted(equation).solved()
 }
 
-pub fn Notebook.implies(self, equation: Equation) -> Bool {
+pub fn Knowledge.implies(self, equation: Equation) -> Bool {
   simpler = @substituted(equation)
   simpler.weights.all(weight => weight == 0) and simpler.total == 0
 }
 
-pub fn Notebook.refutes(self, equation: Equation) -> Bool {
+pub fn Knowledge.refutes(self, equation: Equation) -> Bool {
   claim every tilts: List<Int> {
     if result and @allows(tilts) { not equation.holds(tilts) }
   }
@@ -217,7 +217,7 @@ pub fn Notebook.refutes(self, equation: Equation) -> Bool {
 }
 
 // Puts in the settled tilts, and writes each of the others in terms of the first in its group.
-pub fn Notebook.substituted(self, equation: Equation) -> Equation {
+pub fn Knowledge.substituted(self, equation: Equation) -> Equation {
   claim every tilts: List<Int> {
     if @allows(tilts) and equation.holds(tilts) { result.holds(tilts) }
   }
@@ -243,7 +243,7 @@ pub fn Notebook.substituted(self, equation: Equation) -> Equation {
   simpler
 }
 
-pub fn Notebook.first_tied_to(self, scenery: Size) -> Size {
+pub fn Knowledge.first_tied_to(self, scenery: Size) -> Size {
   claim result < @ranges.size and @ranges[result].group == @ranges[scenery].group
 
   group = @ranges[scenery].group
