@@ -246,16 +246,16 @@ fn parse_gap(text: Str, map: RoadMap) -> Entry {
     fail Mistake { message: "A gap is between two different sceneries." }
   }
 
-  offset = right.trim().trim_prefix(second).trim()
-  if offset == "?" { return :rub_out(gap_topic(upper, lower)) }
-  :note(:apart(upper, lower, parse_offset(offset) else fail misshapen))
+  ending = right.trim().trim_prefix(second).trim()
+  if ending == "?" { return :rub_out(gap_topic(upper, lower)) }
+  :note(:gap(upper, lower, parse_gap_metres(ending) else fail misshapen))
 }
 
 // As in "+ 3" or "-3". Nothing at all means 0.
-fn parse_offset(offset: Str) -> Int? {
-  sign = offset.get(0) else return 0
+fn parse_gap_metres(ending: Str) -> Int? {
+  sign = ending.get(0) else return 0
   if sign is not '+' | '-' { return none }
-  "{offset[..1]}{offset[1..].trim()}".to_int()
+  "{ending[..1]}{ending[1..].trim()}".to_int()
 }
 
 fn parse_scenery(name: Str, map: RoadMap) -> Size {

@@ -56,12 +56,12 @@ pub fn Equation.add(edit self, scenery: Size, weight: Int, amount: Int) {
 // A fact about the tilts that's simple enough to write down and use.
 pub type Finding =
   | between(scenery: Size, low: Int, high: Int)
-  | apart(upper: Size, lower: Size, gap: Int)  // The first tilt is the second plus the gap.
+  | gap(upper: Size, lower: Size, metres: Int)  // The first tilt is the second plus these metres.
 
 pub spec fn Finding.holds(self, tilts: [Int]) -> Bool {
   match self {
     :between(scenery, low, high) => scenery < tilts.size and low <= tilts[scenery] <= high
-    :apart(upper, lower, gap) =>
+    :gap(upper, lower, gap) =>
       upper < tilts.size and lower < tilts.size and tilts[upper] == tilts[lower] + gap
   }
 }
@@ -71,7 +71,7 @@ pub fn Finding.is_met_by(self, tilts: [Int]) -> Bool {
 
   match self {
     :between(scenery, low, high) => low <= tilts[scenery] <= high
-    :apart(upper, lower, gap) => tilts[upper] == tilts[lower] + gap
+    :gap(upper, lower, gap) => tilts[upper] == tilts[lower] + gap
   }
 }
 
@@ -99,7 +99,7 @@ pub fn Equation.solved(self) -> Finding? {
   // This division is exact if any tilts at all satisfy the equation.
   share = @total / @weights[first]
   if first == last { return :between(first, share, share) }
-  if @weights[last] == -@weights[first] { :apart(first, last, share) } else { none }
+  if @weights[last] == -@weights[first] { :gap(first, last, share) } else { none }
 }
 
 proof fn only_two_weights(weights: [Int], tilts: [Int], first: Int, last: Int, count: Int) {

@@ -11,7 +11,7 @@ test "the true tilts give every height, against the arrows too" {
 test "a road is followed only if its working range is one value" {
   expect reached_heights(valley_map(), [:between(0, 3, 3), :between(1, -1, 0)])
     == [20, 19, 20, none, 21, none]
-  expect reached_heights(valley_map(), [:between(0, 2, 3), :apart(0, 1, 4)]) fails :only_posts
+  expect reached_heights(valley_map(), [:between(0, 2, 3), :gap(0, 1, 4)]) fails :only_posts
 }
 
 test "a height may be 0 or 99, and no lower or higher" {

@@ -8,7 +8,7 @@ import ./sheet { Sheet }
 import ./trials { Step }
 import ./tutor { Hint }
 import ./walks { Clue, Leg }
-import ./words { junction, listed, paragraph, scenery, signed, tie }
+import ./words { junction, listed, paragraph, scenery, signed }
 
 pub fn describe(hint: Hint, sheet: Sheet, balls_left: Size) -> Text {
   match hint {
@@ -45,7 +45,9 @@ fn work_out(clue: Clue, finding: Finding, before: Knowledge, after: Knowledge) -
   var sentences = List<Text>()
   facts = facts_used(clue, before)
   if not facts.is_empty() { sentences.push("You already know that {listed(facts)}.") }
-  if finding is :apart(upper, lower, gap) { sentences.push("That means {tie(upper, lower, gap)}.") }
+  if finding is :gap(upper, lower, gap) {
+    sentences.push("That means {words.gap(upper, lower, gap)}.")
+  }
 
   sentences.push(news(before, after))
   sentences.join(" ")
@@ -90,11 +92,11 @@ fn facts_used(clue: Clue, known: Knowledge) -> List<Text> {
   var facts = List<Text>()
   for index, weight in clue.equation.weights {
     if weight == 0 { continue }
-    first = known.first_tied_to(index)
+    first = known.first_in_group(index)
     if known.ranges[index].is_settled() {
       facts.push(range_of(index, known))
     } else if first != index {
-      facts.push(tie(index, first, known.ranges[index].low - known.ranges[first].low))
+      facts.push(words.gap(index, first, known.ranges[index].low - known.ranges[first].low))
     }
   }
 
@@ -142,8 +144,8 @@ fn fix_note(truth: Finding, can_be_noted: Bool) -> Text {
   (fact, rub_out) = match truth {
     :between(index, low, high) =>
       ("the tilt of the {scenery(index)} is {words.span(low, high)}", "{scenery(index)} ?")
-    :apart(upper, lower, gap) =>
-      ("the true gap is {tie(upper, lower, gap)}", "{tie(upper, lower, 0)} ?")
+    :gap(upper, lower, gap) =>
+      ("the true gap is {words.gap(upper, lower, gap)}", "{words.gap(upper, lower, 0)} ?")
   }
 
   remedy = if can_be_noted {

@@ -17,7 +17,7 @@ test "a ball puts the tilt above, exactly at or below what its road looks" {
 test "a wrong note is put right, and an honest road is pardoned" {
   expect said(:fix_note(:between(1, -1, -1), true))
     == "Your note is wrong: the tilt of the walls is -1. Type walls -1."
-  expect said(:fix_note(:apart(1, 0, -4), true))
+  expect said(:fix_note(:gap(1, 0, -4), true))
     == "Your note is wrong: the true gap is walls = pines - 4. Type walls = pines - 4."
   expect said(:fix_road(valley_road(3, 4), samples.valley()))
     == "DE looks -2, and truly rises -1. No ball seems to roll uphill there, so type pardon DE."
@@ -25,13 +25,13 @@ test "a wrong note is put right, and an honest road is pardoned" {
 
 test "a wrong note is rubbed out if the truth can't be noted yet" {
   (truth, line) =
-    each((Finding.between(1, -1, -1), "walls ?"), (Finding.apart(1, 0, -4), "walls = pines ?"))
+    each((Finding.between(1, -1, -1), "walls ?"), (Finding.gap(1, 0, -4), "walls = pines ?"))
   expect said(:fix_note(truth, false))
     .ends_with(". Another wrong note is in the way. Type {line} to rub this one out.")
 }
 
 test "two tilts that are equal are told without a gap, and narrow nothing" {
   before = Knowledge.blank(valley_map())
-  expect tie(0, 1, 0) == "pines = walls"
-  expect news(before, before.with_finding(:apart(0, 1, 0))) == "Settle either, and you have both."
+  expect words.gap(0, 1, 0) == "pines = walls"
+  expect news(before, before.with_finding(:gap(0, 1, 0))) == "Settle either, and you have both."
 }

@@ -3,7 +3,8 @@
 import ./equations { Equation, Finding, weighted_sum }
 import ./land { Land, RoadMap, Roll, max_tilt }
 
-// Sceneries with the same `group` are tied: each is equally far above its `low`.
+// Sceneries have the same `group` if the gaps between them are known. Each is then equally far
+// above its `low`.
 pub data Range { low: Int, high: Int, group: Size }
 
 pub data Knowledge { ranges: List<Range> }
@@ -20,7 +21,7 @@ pub spec fn Knowledge.allows(self, tilts: [Int]) -> Bool {
     }
 }
 
-// Whether no range is empty, and those that are tied are equally wide.
+// Whether no range is empty, and those of a group are equally wide.
 pub spec fn Knowledge.is_tidy(self) -> Bool {
   every a in @ranges {
     a.low <= a.high and every b in @ranges {
@@ -50,7 +51,7 @@ pub fn Knowledge.is_settled(self) -> Bool { @ranges.all(range => range.is_settle
 // This only happens after supposing a roll that can't happen.
 pub fn Knowledge.is_impossible(self) -> Bool { @ranges.any(range => range.low > range.high) }
 
-// Every choice of tilts that keeps to the ranges and the ties.
+// Every choice of tilts that keeps to the ranges and the gaps.
 pub fn Knowledge.choices(self) -> List<List<Int>> {
   claim every tilts: List<Int> {
     if @allows(tilts) { result.has(tilts) }
@@ -76,7 +77,7 @@ fn Knowledge.extensions(self, chosen: [Int]) -> List<List<Int>> {
   }
 
   range = @ranges[chosen.size]
-  first = @first_tied_to(chosen.size)
+  first = @first_in_group(chosen.size)
   if first < chosen.size {
     return [chosen + [range.low + chosen[first] - @ranges[first].low]]
   }
@@ -106,7 +107,7 @@ pub fn Knowledge.with_finding(self, finding: Finding) -> Knowledge {
 
   match finding {
     :between(scenery, low, high) => @narrowed(scenery, low, high)
-    :apart(upper, lower, gap) => @tied(upper, lower, gap)
+    :gap(upper, lower, gap) => @with_gap(upper, lower, gap)
   }
 }
 
@@ -119,7 +120,7 @@ pub fn Knowledge.rules_out(self, finding: Finding) -> Bool {
   match finding {
     :between(scenery, low, high) =>
       max(low, @ranges[scenery].low) > min(high, @ranges[scenery].high)
-    :apart(upper, lower, gap) => {
+    :gap(upper, lower, gap) => {
       (above, below) = (@ranges[upper], @ranges[lower])
       if above.group == below.group { return gap != above.low - below.low }
       not (above.low - below.high <= gap <= above.high - below.low)
@@ -144,7 +145,7 @@ pub fn Knowledge.narrowed_to(self, choices: [List<Int>]) -> Knowledge {
   known
 }
 
-// Narrows a scenery's range, and moves the ends of those that are tied to it by as much.
+// Narrows a scenery's range, and moves the ends of the others in its group by as much.
 fn Knowledge.narrowed(self, scenery: Size, low: Int, high: Int) -> Knowledge {
   known = @ranges[scenery]
   (raise, lower) = (max(low - known.low, 0), max(known.high - high, 0))
@@ -157,7 +158,7 @@ fn Knowledge.narrowed(self, scenery: Size, low: Int, high: Int) -> Knowledge {
   }
 }
 
-fn Knowledge.tied(self, upper: Size, lower: Size, gap: Int) -> Knowledge {
+fn Knowledge.with_gap(self, upper: Size, lower: Size, gap: Int) -> Knowledge {
   claim every tilts: List<Int> {
     if @allows(tilts) and tilts[upper] == tilts[lower] + gap { result.allows(tilts) }
   }
@@ -235,7 +236,7 @@ pub fn Knowledge.substituted(self, equation: Equation) -> Equation {
     if range.is_settled() {
       simpler.total -= weight * range.low
     } else {
-      first = @first_tied_to(scenery)
+      first = @first_in_group(scenery)
       simpler.add(first, weight, weight * (@ranges[first].low - range.low))
     }
   }
@@ -243,7 +244,7 @@ pub fn Knowledge.substituted(self, equation: Equation) -> Equation {
   simpler
 }
 
-pub fn Knowledge.first_tied_to(self, scenery: Size) -> Size {
+pub fn Knowledge.first_in_group(self, scenery: Size) -> Size {
   claim result < @ranges.size and @ranges[result].group == @ranges[scenery].group
 
   group = @ranges[scenery].group

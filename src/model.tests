@@ -31,7 +31,7 @@ fn all_tilts(count: Size) -> List<List<Int>> {
 pub fn working_tilts(notes: [Finding], count: Size) -> List<List<Int>> {
   possible = all_tilts(count).filter(tilts => notes.all(note => match note {
     :between(scenery, low, high) => low <= tilts[scenery] <= high
-    :apart(upper, lower, gap) => tilts[upper] - tilts[lower] == gap
+    :gap(upper, lower, gap) => tilts[upper] - tilts[lower] == gap
   }))
 
   List.filled_by(count, scenery => Set.of(possible.map(tilts => tilts[scenery])).keys().sorted())

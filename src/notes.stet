@@ -14,7 +14,7 @@ pub fn gap_topic(first: Size, second: Size) -> Topic { (min(first, second), max(
 pub fn topic_of(note: Finding) -> Topic {
   match note {
     :between(scenery, _, _) => range_topic(scenery)
-    :apart(upper, lower, _) => gap_topic(upper, lower)
+    :gap(upper, lower, _) => gap_topic(upper, lower)
   }
 }
 

@@ -6,21 +6,20 @@ fn ends(notes: [Finding], scenery_count: Size) -> List<(Int, Int)>? {
   ranges.map(range => (range.low, range.high))
 }
 
-test "gaps chain, and a range narrows all that's tied to it" {
+test "gaps chain, and a range narrows every tilt in the chain" {
   expect ends([], 2) == [(-4, 4), (-4, 4)]
-  expect ends([:apart(0, 1, 3), :apart(2, 1, -2)], 3) == [(1, 4), (-2, 1), (-4, -1)]
-  expect ends([:between(2, -2, 3), :apart(0, 1, 3), :apart(2, 1, -2)], 3)
-    == [(3, 4), (0, 1), (-2, -1)]
+  expect ends([:gap(0, 1, 3), :gap(2, 1, -2)], 3) == [(1, 4), (-2, 1), (-4, -1)]
+  expect ends([:between(2, -2, 3), :gap(0, 1, 3), :gap(2, 1, -2)], 3) == [(3, 4), (0, 1), (-2, -1)]
 }
 
 test "a ring of gaps has to add up" {
-  expect ends([:apart(0, 1, 1), :apart(1, 2, 1), :apart(2, 0, -2)], 3) is not none
-  expect ends([:apart(0, 1, 1), :apart(1, 2, 1), :apart(2, 0, -1)], 3) is none
+  expect ends([:gap(0, 1, 1), :gap(1, 2, 1), :gap(2, 0, -2)], 3) is not none
+  expect ends([:gap(0, 1, 1), :gap(1, 2, 1), :gap(2, 0, -1)], 3) is none
 }
 
 test "no gap is wider than 8" {
-  expect ends([:apart(0, 1, 8)], 2) == [(4, 4), (-4, -4)]
-  expect ends([:apart(0, 1, each(9, -9, Int.max_value(), Int.min_value()))], 2) is none
+  expect ends([:gap(0, 1, 8)], 2) == [(4, 4), (-4, -4)]
+  expect ends([:gap(0, 1, each(9, -9, Int.max_value(), Int.min_value()))], 2) is none
 }
 
 type Scenery = Size where it < 4
@@ -34,7 +33,7 @@ test "the working ranges are just the tilts that trying every choice finds" (
   for jotting in jottings {
     notes.push(match jotting {
       :range(scenery, a, b) => :between(scenery, min(a, b), max(a, b))
-      :gap(upper, lower, gap) => :apart(upper, lower, gap)
+      :gap(upper, lower, gap) => :gap(upper, lower, gap)
     })
 
     expected = model.working_tilts(notes, 4)

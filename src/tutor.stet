@@ -163,7 +163,7 @@ fn finishing_hint(sheet: Sheet, answer: Land) -> Hint {
 fn corrected(note: Finding, tilts: [Int]) -> Finding {
   match note {
     :between(scenery, _, _) => :between(scenery, tilts[scenery], tilts[scenery])
-    :apart(upper, lower, _) => :apart(upper, lower, tilts[upper] - tilts[lower])
+    :gap(upper, lower, _) => :gap(upper, lower, tilts[upper] - tilts[lower])
   }
 }
 

@@ -15,7 +15,7 @@ fn first_hint(sheet: Sheet) -> Hint {
 test "a loop is traced, then worked out, and then a roll is advised and read" {
   var sheet = Sheet(valley_map()), tutor = Tutor(sheet)
   expect tutor.hint(sheet, 2) is :trace(clue) and clue.stops == [0, 1, 4, 3, 0]
-  expect tutor.hint(sheet, 2) is :work_out(_, :apart(0, 1, 4), _, _)
+  expect tutor.hint(sheet, 2) is :work_out(_, :gap(0, 1, 4), _, _)
   expect tutor.hint(sheet, 2) is :roll(road, 2, _) and road == valley_road(0, 1)
   sheet.rolls.push(valley().roll(valley_road(0, 1)))
   expect tutor.hint(sheet, 2) is :read_ball(_, _, after) and after.ranges[0].low == 3
@@ -34,11 +34,11 @@ test "a wrong note is mended before the heights" {
   expect tutor.hint(sheet, 2) == :fix_note(:between(1, -1, -1), true)
   sheet.notes = [:between(0, 2, 4), :between(1, 0, 2)]
   expect tutor.hint(sheet, 2) == :fix_note(:between(1, -1, -1), true)
-  sheet.notes = [:apart(1, 0, 1)]
-  expect tutor.hint(sheet, 2) == :fix_note(:apart(1, 0, -4), true)
+  sheet.notes = [:gap(1, 0, 1)]
+  expect tutor.hint(sheet, 2) == :fix_note(:gap(1, 0, -4), true)
 
-  // The gap is right, so it ties the pines to the wrong note of the walls.
-  sheet.notes = [:between(0, 2, 2), :apart(0, 1, 4), :between(1, -2, -2)]
+  // The gap is right, so it carries the wrong note of the walls over to the pines.
+  sheet.notes = [:between(0, 2, 2), :gap(0, 1, 4), :between(1, -2, -2)]
   expect tutor.hint(sheet, 2) == :fix_note(:between(0, 3, 3), false)
 }
 

@@ -39,13 +39,18 @@ pub fn span(low: Int, high: Int) -> Text {
 pub fn note(of: Finding) -> Text {
   match of {
     :between(index, low, high) => "{scenery(index)} {span(low, high)}"
-    :apart(upper, lower, gap) => tie(upper, lower, gap)
+    :gap(upper, lower, metres) => gap(upper, lower, metres)
   }
 }
 
-pub fn tie(upper: Size, lower: Size, gap: Int) -> Text {
-  offset = if gap == 0 { "" } else { " {if gap > 0 { "+" } else { "-" }} {gap.abs()}" }
-  "{scenery(upper)} = {scenery(lower)}{offset}"
+// As in "pines = walls + 3", or just "pines = walls" if the gap is 0.
+pub fn gap(upper: Size, lower: Size, metres: Int) -> Text {
+  names = "{scenery(upper)} = {scenery(lower)}"
+  if metres == 0 {
+    names
+  } else {
+    "{names} {if metres > 0 { "+" } else { "-" }} {metres.abs()}"
+  }
 }
 
 // Joins items as in "A, B and C".

@@ -29,7 +29,7 @@ fn true_notes(case: Case) -> List<Text> {
     possible = lands.map(land => land.tilts[at]).sorted()
     lines.push("{words.scenery(at)} {tilt}")
     lines.push("{words.scenery(at)} {possible[0]} to {possible[possible.size - 1]}")
-    for other in 0..at { lines.push(words.tie(at, other, tilt - truth[other])) }
+    for other in 0..at { lines.push(words.gap(at, other, tilt - truth[other])) }
   }
 
   lines

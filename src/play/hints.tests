@@ -97,7 +97,7 @@ test "following the hints solves a case, whatever was done before" (
         "{words.scenery(scenery % map.scenery_count)} {ends[0]} to {ends[1]}"
       }
       :gap(upper, lower, metres) =>
-        words.tie(upper % map.scenery_count, lower % map.scenery_count, Int(metres) % 9 - 4)
+        words.gap(upper % map.scenery_count, lower % map.scenery_count, Int(metres) % 9 - 4)
       :accuse(road) => "accuse {words.road(map.roads[road % map.roads.size])}"
       :fill => "fill"
       :hint => "hint"
@@ -134,7 +134,7 @@ test "the hints skip the gaps that have been deduced" {
 test "the hints ignore a gap that's wrong, or true but not yet known" {
   var player = Player(:trek, 27)
   tilts = player.game().case.land.tilts
-  _ = player.type_line(words.tie(0, 1, tilts[0] - tilts[1] + each(0, 1)))
+  _ = player.type_line(words.gap(0, 1, tilts[0] - tilts[1] + each(0, 1)))
   expect player.game().sheet.notes.size == 1
   var noted = copy player.game(), bare = copy Player(:trek, 27).game()
   for _ in 0..9 { expect noted.hint() == bare.hint() }

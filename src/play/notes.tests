@@ -28,7 +28,7 @@ test "a gap is read with or without spaces, and replaces one that was named the 
   var player = valley_player()
   _ = player.type_line("walls = pines + 1")
   _ = player.type_line(line)
-  expect player.game().sheet.notes == [:apart(0, 1, gap)]
+  expect player.game().sheet.notes == [:gap(0, 1, gap)]
   _ = player.type_line(each("pines = walls ?", "walls=pines?"))
   expect player == valley_player()
 }
