@@ -3,7 +3,7 @@
 import ./equations { Finding }
 import ./land { Land, RoadMap, max_height }
 import ./notes { are_true, working_ranges }
-import ./solver { agree, carry_heights }
+import ./solver { is_true_where_given, carry_heights }
 import ./walks { Clue, all_clues, legs_of }
 
 // Why nothing can be filled in.
@@ -15,7 +15,7 @@ pub fn reached_heights(map: RoadMap, notes: [Finding]) -> List<Int?> {
   // If the notes are true, so is every height.
   claim every land: Land {
     if land.fits(map) and are_true(notes, land.tilts) {
-      if succeeds { agree(result, land.heights) }
+      if succeeds { is_true_where_given(result, land.heights) }
     }
   }
 

@@ -89,10 +89,11 @@ pub fn possible_lands(map: RoadMap, rolls: [Roll]) -> List<Land> {
       heights: heights_from(map, tilts) else panic("every junction is joined to a post"),
       tilts,
     })
-    .filter(land => agrees_with(land, map, rolls))
+    .filter(land => is_possible(land, map, rolls))
 }
 
-fn agrees_with(land: Land, map: RoadMap, rolls: [Roll]) -> Bool {
+// Works out `could_be`, which only claims can use.
+fn is_possible(land: Land, map: RoadMap, rolls: [Roll]) -> Bool {
   claim result == could_be(land, map, rolls)
 
   land.heights.size == map.junction_count
@@ -144,7 +145,7 @@ pub fn carry_heights(map: RoadMap, tilts: [Int?]) -> List<Int?> {
 }
 
 // Whether each number that's given is the true one.
-pub spec fn agree(given: [Int?], truth: [Int]) -> Bool {
+pub spec fn is_true_where_given(given: [Int?], truth: [Int]) -> Bool {
   given.size == truth.size and every at, entry in given {
     if entry is some(number) { number == truth[at] }
   }
@@ -152,7 +153,9 @@ pub spec fn agree(given: [Int?], truth: [Int]) -> Bool {
 
 spec fn are_right(found: [Int?], map: RoadMap, tilts: [Int?]) -> Bool {
   found.size == map.junction_count and every land: Land {
-    if land.fits(map) and agree(tilts, land.tilts) { agree(found, land.heights) }
+    if land.fits(map) and is_true_where_given(tilts, land.tilts) {
+      is_true_where_given(found, land.heights)
+    }
   }
 }
 
