@@ -6,8 +6,12 @@ import ./land { Road, Roll }
 // Each has five letters, so that it fits on a road of the map.
 pub const scenery_names: List<Text> = ["pines", "walls", "crags", "heath", "dunes"]
 
+// No line may be wider than this. Sums and lists of notes use all of it.
 const screen_width = 80
-const line_width = 78.0
+
+// Prose keeps a margin of two columns. That's only for its looks, but the answers would break at
+// other words if the two widths were made the same.
+const paragraph_width = screen_width - 2
 
 pub fn scenery(index: Size) -> Text { scenery_names[index] }
 
@@ -60,7 +64,7 @@ pub fn listed(items: [Text]) -> Text {
 }
 
 pub fn paragraph(text: Str) -> Text {
-  wrapping.at_spaces(text, line_width, word => F64(word.size)).join("\n")
+  wrapping.at_spaces(text, F64(paragraph_width), word => F64(word.size)).join("\n")
 }
 
 // Writes the pieces after `start`. One that's too wide for the screen goes on below the first.
@@ -92,3 +96,10 @@ expect [-3, 0, 2].map(number => signed(number)) == ["-3", "0", "+2"]
 expect walk([0, 1, 15]) == "A-B-P"
 expect listed(["A"]) == "A"
 expect listed(["A", "B", "C"]) == "A, B and C"
+
+test "prose wraps after 78 columns, and a row of pieces after 80" {
+  expect paragraph("{"x".repeat(76)} y").lines().size == 1
+  expect paragraph("{"x".repeat(77)} y").lines().size == 2
+  expect rows("", ["x".repeat(78), " y"]).size == 1
+  expect rows("", ["x".repeat(79), " y"]).size == 2
+}
