@@ -4,8 +4,8 @@
 // Cases are picked by them, so a cleverer planner would change what the case numbers mean. That's
 // why the hints have a search of their own, in hint_adviser.stet.
 import ./fairness { Seen, and_then, is_sure, is_sure_from, more_balls_are_sure }
-import ./land { Road, RoadMap, Roll, Slope }
 import ./knowledge { Knowledge, read_roll }
+import ./land { Road, RoadMap, Roll, Slope }
 import ./solver { follow_clues, is_sound, tilts_settle_heights }
 import ./walks { Clue, all_clues }
 

@@ -1,8 +1,8 @@
 // The cases that are offered to the player. Each is known by its level and its number.
 import random
+import ./case_planner { CasePlanner }
 import ./fairness { is_sure }
 import ./land { Land, RoadMap, Roll, max_height }
-import ./case_planner { CasePlanner }
 import ./solver { deduce, solve, tilts_settle_heights }
 import ./terrain { Shape }
 

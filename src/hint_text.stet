@@ -1,9 +1,9 @@
 // Puts each kind of hint into words.
 import ./drawing
 import ./equations { Finding }
+import ./knowledge { Knowledge }
 import ./land { Land, Road, Roll }
 import ./ledger
-import ./knowledge { Knowledge }
 import ./sheet { Sheet }
 import ./trials { Step }
 import ./tutor { Hint }

@@ -1,7 +1,7 @@
 // The ranges and gaps that the player has noted, and what follows from them alone.
 import ./equations { Finding }
-import ./land { RoadMap, max_tilt }
 import ./knowledge { Knowledge, Range }
+import ./land { RoadMap, max_tilt }
 
 // The two sceneries that a note is about, in order. A range has its own scenery twice.
 pub type Topic = (Size, Size)

@@ -1,8 +1,8 @@
 // What the player has seen and written down. It holds nothing hidden, so the drawing and the hints,
 // which are given only this, can't let a secret slip.
 import ./equations { Finding }
-import ./land { Land, Road, RoadMap, Roll }
 import ./knowledge { Range }
+import ./land { Land, Road, RoadMap, Roll }
 import ./notes { Topic, with_note, without_topic, working_ranges }
 
 pub data Sheet {

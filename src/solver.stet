@@ -1,7 +1,7 @@
 // Works a case out as a player could, from the map and the rolls alone.
 import ./fairness { could_be }
-import ./land { Land, Road, RoadMap, Roll, max_tilt }
 import ./knowledge { Knowledge, read_roll }
+import ./land { Land, Road, RoadMap, Roll, max_tilt }
 import ./walks { Clue, all_clues }
 
 // Reads the clues until none has anything new. Each finding settles a group of sceneries or joins

@@ -1,10 +1,10 @@
 // Chooses the next hint. It sees only the player's sheet, so every hint is a deduction that the
 // player could have made.
-import ./hint_adviser { best_roll }
 import ./equations { Finding }
 import ./fairness { could_be, is_foregone, is_sure, is_sure_from }
-import ./land { Land, Road, Roll }
+import ./hint_adviser { best_roll }
 import ./knowledge { Knowledge, read_roll }
+import ./land { Land, Road, Roll }
 import ./notes { are_consistent, are_true, topic_of, with_note, working_ranges }
 import ./sheet { Sheet, has_right_heights, is_right }
 import ./solver { is_sound, possible_lands, revealing_clue }
