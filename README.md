@@ -94,9 +94,9 @@ happens to a roll with no ball left, a `fetch` with a ball in hand, a note that 
 a `fill` that can't be done, and play on a closed case. The commands before it stand, and you're told if
 any were skipped.
 
-A *mistake* is a command that's mistyped, or that names something that isn't on the map. If a line has
-one, nothing on the line is done. You're told of the first mistake, and if the latest `new` before it has
-a number, which case that is.
+A *mistake* is a command that's mistyped or doesn't fit the map, such as a roll on a road that isn't there
+or a height for a post. If a line has one, nothing on the line is done. You're told of the first mistake,
+and if the latest `new` before it has a number, which case that is.
 
 There's one limit. If the latest `new` on the line so far has no number, its map hasn't been picked yet.
 So a `roll`, `walk`, `accuse`, `pardon`, height or note after it is always a mistake, and so is rubbing

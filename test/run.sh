@@ -50,8 +50,13 @@ fill
 accuse BC
 check
 LINES
-grep -q 'so pines - walls = +3' out
-grep -q 'Solved! The tilts are pines 0 and walls -3' out
+tr '\n' ' ' < out > unwrapped
+grep -qF 'A round trip truly rises 0, so pines - walls = +3.' unwrapped
+grep -qF 'so -3 to +2' unwrapped
+grep -qF 'The ball rolls from C down to B.' unwrapped
+grep -qF 'Working ranges: pines -1 to 0,' unwrapped
+grep -qF 'The ball rolls from A down to B.' unwrapped
+grep -qF 'Solved! The tilts are pines 0 and walls -3, and balls seem to roll uphill on BC. A flawless survey.' unwrapped
 
 "$PROGRAM" --case 1 > out <<'LINES'
 pines = walls + 3; roll BC; walls -4 to -3; roll AB
